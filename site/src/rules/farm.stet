@@ -2,6 +2,9 @@
 import ./compass { Facing, Side, notches_between, stormward, turned }
 import ./wake { Pad }
 
+part farm_laws
+part farm_rewind
+
 pub data Turbine { pad: Pad, facing: Facing }
 
 // The player's move. A turbine goes by its position in the farm's list.
@@ -36,6 +39,8 @@ pub fn Farm.new(turbines: [Turbine]) -> Farm {
   Farm { turbines: turbines.sorted_by(turbine => turbine.pad.row) }
 }
 
+pub fn Farm.has(self, crank: Crank) -> Bool { 0 <= crank.turbine < @turbines.size }
+
 pub fn Farm.is_aligned(self) -> Bool { @turbines.all(turbine => turbine.facing == stormward) }
 
 // What happens to the turbine at `pad`, which is next in the list after those in `upwind`.
@@ -53,14 +58,17 @@ pub fn after_swing(facing: Facing, swing: Side?) -> Facing {
   turned(facing, side)
 }
 
+spec fn is_cascade(farm: Farm, crank: Crank, outcomes: [Outcome]) -> Bool {
+  outcomes.size == farm.turbines.size and every i, outcome in outcomes {
+    outcome.pad == farm.turbines[i].pad
+      and outcome.effect == effect_on(outcome.pad, outcomes[..i], crank)
+      and outcome.facing == after_swing(farm.turbines[i].facing, outcome.effect.swing())
+  }
+}
+
 // What a crank would do to each turbine.
 pub fn Farm.cascade(self, crank: Crank) -> List<Outcome> {
-  claim result.size == @turbines.size
-  claim every i, outcome in result {
-    outcome.pad == @turbines[i].pad
-      and outcome.effect == effect_on(outcome.pad, result[..i], crank)
-      and outcome.facing == after_swing(@turbines[i].facing, outcome.effect.swing())
-  }
+  claim is_cascade(self, crank, result)
 
   var outcomes = List<Outcome>()
   for turbine in @turbines {
@@ -84,56 +92,17 @@ pub fn Farm.after(self, crank: Crank) -> Farm {
   Farm { turbines: @cascade(crank).map(it => Turbine { pad: it.pad, facing: it.facing }) }
 }
 
-// How many wakes, from anywhere in the farm, push the turbine at `pad` to one side.
-spec fn pushes(cascade: [Outcome], pad: Pad, side: Side) -> Int {
-  cascade.count(source => source.push_on(pad) == side)
+// The farm once each of these cranks has been played in turn.
+pub spec fn played(farm: Farm, cranks: [Crank]) -> Farm {
+  last = cranks.last() else return farm
+  played(farm, cranks[..cranks.size - 1]).after(last)
 }
 
-// The cranked turbine swings the way that it's cranked. Any other swings the way that more wakes
-// push it, and stays exactly as it was if they're equal.
-pub proof fn wakes_decide_each_swing(farm: Farm, crank: Crank, i: Int) {
-  require 0 <= i < farm.turbines.size
+pub fn Farm.after_all(self, cranks: [Crank]) -> Farm {
+  claim result == played(self, cranks)
+  claim result.turbines.size == @turbines.size
 
-  spec was = farm.turbines[i]
-  spec now = farm.after(crank).turbines[i].facing
-  spec leftward = pushes(farm.cascade(crank), was.pad, :left)
-  spec rightward = pushes(farm.cascade(crank), was.pad, :right)
-  claim if i == crank.turbine { now == turned(was.facing, crank.side) }
-  claim if i != crank.turbine and leftward > rightward { now == turned(was.facing, :left) }
-  claim if i != crank.turbine and leftward < rightward { now == turned(was.facing, :right) }
-  claim if i != crank.turbine and leftward == rightward { now == was.facing }
-
-  // The turbines that come later in the list are no further upwind, so their wakes add nothing.
-  spec cascade = farm.cascade(crank)
-  prove every j in i..cascade.size { cascade[j].push_on(was.pad) is none }
-  prove pushes(cascade[i..], was.pad, :left) == 0 and pushes(cascade[i..], was.pad, :right) == 0
-  prove cascade == cascade[..i] + cascade[i..]
-  prove leftward == pushes(cascade[..i], was.pad, :left)
-  prove rightward == pushes(cascade[..i], was.pad, :right)
-}
-
-// A crank never disturbs a turbine that's beside it or upwind of it.
-pub proof fn cascades_only_run_downwind(farm: Farm, crank: Crank, i: Int) {
-  require 0 <= i < farm.turbines.size and 0 <= crank.turbine < farm.turbines.size
-  require i != crank.turbine and farm.turbines[i].pad.row <= farm.turbines[crank.turbine].pad.row
-
-  claim farm.after(crank).turbines[i] == farm.turbines[i]
-
-  missed_upwind(farm, crank, i)
-}
-
-proof fn missed_upwind(farm: Farm, crank: Crank, i: Int) {
-  require 0 <= i < farm.turbines.size and 0 <= crank.turbine < farm.turbines.size
-  require i != crank.turbine and farm.turbines[i].pad.row <= farm.turbines[crank.turbine].pad.row
-
-  claim farm.cascade(crank)[i].effect == :missed
-  decreases i
-
-  spec cascade = farm.cascade(crank)
-  spec pad = farm.turbines[i].pad
-  prove every j in 0..i { cascade[j].push_on(pad) is none } by {
-    if j != crank.turbine { missed_upwind(farm, crank, j) }
-  }
-
-  prove pushes(cascade[..i], pad, :left) == 0 and pushes(cascade[..i], pad, :right) == 0
+  var farm = self
+  for crank in cranks { farm = farm.after(crank) }
+  farm
 }
