@@ -1,0 +1,102 @@
+// One attempt at a puzzle.
+import ./farm { Crank, Farm, played }
+import ./puzzle { Puzzle }
+
+pub type Status = playing | aligned | caught
+
+pub type Stars = Int where 1 <= it <= 3
+
+pub type Game {
+  pub readonly puzzle: Puzzle,
+  pub readonly cranks: List<Crank>,
+  pub readonly farm: Farm,
+}
+  claim @farm == played(@puzzle.start, @cranks)
+  // Nobody moves after the squall has arrived.
+  claim @cranks.size <= @puzzle.moves_allowed()
+
+pub fn Game.new(puzzle: Puzzle) -> Game {
+  claim result.puzzle == puzzle and result.cranks.is_empty()
+
+  Game { puzzle, cranks: [], farm: puzzle.start }
+}
+
+pub fn Game.moves_left(self) -> Int { @puzzle.moves_allowed() - @cranks.size }
+
+// A farm that's aligned by the very last move is in time.
+pub fn Game.status(self) -> Status {
+  if @farm.is_aligned() { return :aligned }
+  if @moves_left() == 0 { :caught } else { :playing }
+}
+
+// The turbines that a crank would turn, and those at which its wakes would cancel.
+pub data Preview { turning: List<Int>, held: List<Int> }
+
+spec fn turns(farm: Farm, crank: Crank, i: Int) -> Bool {
+  0 <= i < farm.turbines.size and farm.after(crank).turbines[i].facing != farm.turbines[i].facing
+}
+
+pub fn Game.preview(self, crank: Crank) -> Preview {
+  claim every i: Int { result.turning.has(i) == turns(@farm, crank, i) }
+
+  var turning = List<Int>(), held = List<Int>()
+  for i, outcome in @farm.cascade(crank) {
+    invariant every j: Int { turning.has(j) == (j < i and turns(@farm, crank, j)) }
+    if outcome.effect.swing() is not none { turning.push(i) }
+    if outcome.effect == :held { held.push(i) }
+  }
+
+  Preview { turning, held }
+}
+
+// Returns false, and does nothing, if the game is over or there's no such turbine.
+pub fn Game.crank(edit self, crank: Crank) -> Bool {
+  claim result == (old @status() == :playing and old @farm.has(crank))
+  claim if not result { self == old self }
+  claim if result { @cranks == old @cranks + [crank] and @puzzle == old @puzzle }
+  claim if result { @farm == (old @farm).after(crank) }
+
+  // The preview names the same turbines that then turn.
+  claim if result {
+    every i, turbine in @farm.turbines {
+      (old self).preview(crank).turning.has(i) == (turbine.facing != (old @farm).turbines[i].facing)
+    }
+  }
+
+  if @status() != :playing or not @farm.has(crank) { return false }
+  @farm = @farm.after(crank)
+  @cranks.push(crank)
+  true
+}
+
+pub fn Game.undo(edit self) {
+  claim @puzzle == old @puzzle and @cranks == (old @cranks)[..max(old @cranks.size - 1, 0)]
+
+  _ = @cranks.pop()
+  @farm = @puzzle.start.after_all(@cranks)
+}
+
+// Three stars for par, and one fewer for each move over it.
+pub fn Game.stars(self) -> Stars? {
+  // A farm is scored when everything faces the storm, and only then.
+  claim (result is not none) == every turbine in @farm.turbines { turbine.facing == 0 }
+  claim if result is some(stars) { (stars == 3) == (@cranks.size <= @puzzle.par()) }
+
+  if not @farm.is_aligned() { return none }
+  3 - max(@cranks.size - @puzzle.par(), 0)
+}
+
+// A player who follows a puzzle's solution is never refused a move, and beats the squall.
+pub fn solution_wins(puzzle: Puzzle) -> Bool {
+  claim result
+
+  var game = Game(puzzle)
+  for i, crank in puzzle.solution {
+    invariant game.puzzle == puzzle and game.cranks == puzzle.solution[..i]
+
+    if game.status() == :aligned { return true }
+    if not game.crank(crank) { return false }
+  }
+
+  game.status() == :aligned
+}
