@@ -42,6 +42,7 @@ pub fn Game.preview(self, crank: Crank) -> Preview {
   var turning = List<Int>(), held = List<Int>()
   for i, outcome in @farm.cascade(crank) {
     invariant every j: Int { turning.has(j) == (j < i and turns(@farm, crank, j)) }
+
     if outcome.effect.swing() is not none { turning.push(i) }
     if outcome.effect == :held { held.push(i) }
   }

@@ -1,0 +1,57 @@
+// Finds the shortest way to align a farm.
+//
+// Nothing that happens downwind affects a turbine. So the search goes down the farm one turbine at
+// a time, and slots that turbine's cranks into the plan, which can't spoil the ones before it.
+import ./compass { Side, notches_between, stormward, turned }
+import ./farm { Crank, Farm, played }
+
+// Returns none if it takes more than `most_moves`.
+pub fn shortest_plan(farm: Farm, most_moves: Int) -> List<Crank>? {
+  for budget in 0..=most_moves {
+    if finish(farm, Draft { plan: [], ending: farm }, budget) is some(plan) { return plan }
+  }
+
+  none
+}
+
+// A plan that aligns every turbine before `turbine`, and the farm that it leaves. The next crank of
+// that turbine goes no earlier than `first_slot`, so that no plan is tried twice.
+data Draft { plan: List<Crank>, ending: Farm, turbine: Int = 0, first_slot: Int = 0 }
+
+fn finish(start: Farm, draft: Draft, budget: Int) -> List<Crank>? {
+  turbine = draft.ending.turbines.get(draft.turbine) else return draft.plan
+  if turbine.facing == stormward {
+    next = Draft { ..draft, turbine: draft.turbine + 1, first_slot: 0 }
+    if finish(start, next, budget) is some(plan) { return plan }
+  }
+
+  // Even a turbine that's aligned may be worth cranking away and back, for the sake of its wakes.
+  for side in Side.all {
+    still_needed = notches_between(turned(turbine.facing, side), stormward)
+    if draft.plan.size + 1 + still_needed > budget { continue }
+    for slot in reverse draft.first_slot..=draft.plan.size {
+      if finish(start, draft.with_crank(start, side, slot), budget) is some(plan) { return plan }
+    }
+  }
+
+  none
+}
+
+fn Draft.with_crank(self, start: Farm, side: Side, slot: Int) -> Draft {
+  var plan = @plan
+  plan.insert(slot, Crank { turbine: @turbine, side })
+  Draft { ending: start.after_all(plan), plan, turbine: @turbine, first_slot: slot + 1 }
+}
+
+// How many moves it takes to do the obvious thing, which is always to crank the first crooked
+// turbine toward the storm. A puzzle is more interesting if that takes longer than par.
+pub fn obvious_moves(start: Farm) -> Int {
+  var farm = start, moves = 0
+  while farm.turbines.find_where(it => it.facing != stormward) is some(turbine) {
+    side = compass.side_faced(farm.turbines[turbine].facing) else Side.right
+    farm = farm.after(Crank { turbine, side: side.opposite() })
+    moves += 1
+  }
+
+  moves
+}

@@ -1,0 +1,51 @@
+import ./puzzle { Puzzle }
+import ./sketches { AnyCrank, AnyFarm, sketch }
+
+// Tries every list of cranks.
+fn can_align(farm: Farm, moves: Int) -> Bool {
+  if farm.is_aligned() { return true }
+  if moves == 0 { return false }
+  for turbine in 0..farm.turbines.size {
+    if Side.all.any(side => can_align(farm.after(Crank { turbine, side }), moves - 1)) {
+      return true
+    }
+  }
+
+  false
+}
+
+test "an aligned farm needs no moves" { expect shortest_plan(sketch(".0.\n0.0"), 3)?.size == 0 }
+
+test "a turbine with its back to the storm needs four moves" {
+  expect shortest_plan(sketch("4"), 3) is none
+  expect shortest_plan(sketch("4"), 4)?.size == 4
+}
+
+test "the obvious way turns each turbine the short way round" {
+  expect obvious_moves(sketch("1.6.4")) == 1 + 2 + 4
+}
+
+test "cranking an aligned turbine away and back can beat the obvious way" {
+  farm = sketch("""
+    .0..
+    0.0.
+    ...0
+    """)
+  pads = farm.turbines.map(turbine => turbine.pad)
+  there_and_back = [Crank { turbine: 0, side: :right }, Crank { turbine: 0, side: :left }]
+  start = Puzzle.solved_by(pads, there_and_back).start
+  expect start.turbines[0].facing == stormward and obvious_moves(start) > 2
+  expect shortest_plan(start, 4) == some(there_and_back.list())
+}
+
+test "the plan aligns the farm, and no shorter one does" (
+  any_farm: AnyFarm,
+  solution: [AnyCrank; 3],
+) {
+  farm = any_farm.farm()
+  pads = farm.turbines.map(turbine => turbine.pad)
+  start = Puzzle.solved_by(pads, solution.map(it => it.in_farm(farm))).start
+  plan = shortest_plan(start, 3) else panic("the solver missed a solution")
+  expect start.after_all(plan).is_aligned()
+  expect plan.is_empty() or not can_align(start, plan.size - 1)
+}
