@@ -39,6 +39,8 @@ pub fn Farm.new(turbines: [Turbine]) -> Farm {
   Farm { turbines: turbines.sorted_by(turbine => turbine.pad.row) }
 }
 
+pub fn Farm.pads(self) -> List<Pad> { @turbines.map(turbine => turbine.pad) }
+
 pub fn Farm.has(self, crank: Crank) -> Bool { 0 <= crank.turbine < @turbines.size }
 
 pub fn Farm.is_aligned(self) -> Bool { @turbines.all(turbine => turbine.facing == stormward) }

@@ -6,7 +6,7 @@ const idle_right = Crank { turbine: 3, side: :right }
 
 // One crank solves this. The last turbine has nothing behind it, so cranking it only wastes a move.
 fn diamond() -> Game {
-  pads = sketch(".0.\n0.0\n.0.").turbines.map(turbine => turbine.pad)
+  pads = sketch(".0.\n0.0\n.0.").pads()
   Game(Puzzle.solved_by(pads, [solving]))
 }
 
@@ -54,7 +54,7 @@ test "the preview names the turbines that then turn" (
   move: AnyCrank,
 ) {
   farm = any_farm.farm()
-  pads = farm.turbines.map(turbine => turbine.pad)
+  pads = farm.pads()
   var game = Game(Puzzle.solved_by(pads, solution.map(it => it.in_farm(farm))))
   (named, was) = (game.preview(move.in_farm(farm)).turning, facings(game.farm))
   if not game.crank(move.in_farm(farm)) { return }

@@ -31,7 +31,7 @@ test "cranking an aligned turbine away and back can beat the obvious way" {
     0.0.
     ...0
     """)
-  pads = farm.turbines.map(turbine => turbine.pad)
+  pads = farm.pads()
   there_and_back = [Crank { turbine: 0, side: :right }, Crank { turbine: 0, side: :left }]
   start = Puzzle.solved_by(pads, there_and_back).start
   expect start.turbines[0].facing == stormward and obvious_moves(start) > 2
@@ -43,7 +43,7 @@ test "the plan aligns the farm, and no shorter one does" (
   solution: [AnyCrank; 3],
 ) {
   farm = any_farm.farm()
-  pads = farm.turbines.map(turbine => turbine.pad)
+  pads = farm.pads()
   start = Puzzle.solved_by(pads, solution.map(it => it.in_farm(farm))).start
   plan = shortest_plan(start, 3) else panic("the solver missed a solution")
   expect start.after_all(plan).is_aligned()
