@@ -2,7 +2,8 @@
 import browser
 import ./picture/camera { Camera, Frame, Point }
 import ./picture/island { Island }
-import ./picture/scene
+import ./picture/motion { Motion }
+import ./picture/scene { Scene }
 import ./play
 
 // A sharper picture than this costs a phone much more than it shows.
@@ -13,6 +14,7 @@ var field = Frame {}
 live pads = play.game.puzzle.start.pads()
 live camera = Camera(@pads, @field)
 live island = Island(@pads)
+live scene = Scene { camera: @camera, island: @island, turbines: play.game.farm.turbines }
 
 pub view Stage() {
   <canvas
@@ -36,10 +38,15 @@ fn follow_size(element: HTMLElement) {
 
 fn animate(canvas: HTMLCanvasElement) {
   pen = canvas.get_context("2d") else return
+  var motion = Motion {}, last_frame = await Window.next_frame()
   loop {
     now = await Window.next_frame()
-    size = fit(canvas, pen)
-    if @field.height > 0.0 { scene.paint(pen, size, @camera, @island, now / 1000.0) }
+
+    // A hidden tab gets no frames, so a long gap counts as a short one.
+    seconds = min(now - last_frame, 250.0) / 1000.0
+    last_frame = now
+    motion.advance(@scene.turbines.map(turbine => turbine.facing), seconds)
+    if @field.height > 0.0 { @scene.paint(pen, fit(canvas, pen), motion) }
   }
 }
 

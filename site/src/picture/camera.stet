@@ -1,4 +1,4 @@
-// Where things on the farm appear on the screen. Turbines in a row stand one unit apart.
+// Where things on the farm appear on the screen. A turbine is about one unit tall.
 import ../rules/wake { Pad }
 
 // A place on the screen, in CSS pixels.
@@ -19,14 +19,16 @@ pub const tilt = 0.6
 // Each row looks this much farther away than the one in front of it.
 const recession = 0.05
 
-// The room, in units, that's left round the pads for the turbines and the shore.
-const side_room = 1.5
+// The room that's left round the pads for the turbines and the shore, in columns and in units.
+const side_columns = 3.0
 const room_above = 0.95
 const room_below = 1.0
 
-// Rows are spread out as far as the frame allows, between these distances.
-const tightest_rows = 0.7
+// Rows and columns are spread out as far as the frame allows, between these distances.
+const tightest_rows = 0.72
 const loosest_rows = 1.1
+const tightest_columns = 0.5
+const loosest_columns = 0.72
 
 const largest_unit = 170.0
 const share_of_sky = 0.2
@@ -38,6 +40,7 @@ pub type Camera {
   // In pixels, at the nearest row.
   unit: F64,
   row_gap: F64,
+  column_gap: F64,
   pub readonly horizon: F64,
 }
 
@@ -49,7 +52,8 @@ pub fn Camera.new(pads: [Pad], frame: Frame) -> Camera {
   depth = last_row / (1.0 + recession * last_row)
 
   height = frame.height * (1.0 - share_of_sky)
-  unit_to_fit_across = frame.width / ((rightmost - leftmost) / 2.0 + side_room)
+  room_for_column = frame.width / (rightmost - leftmost + side_columns)
+  unit_to_fit_across = room_for_column / tightest_columns
   unit_to_fit_down = height / (depth * tightest_rows + room_above + room_below)
   unit = min(min(unit_to_fit_across, unit_to_fit_down), largest_unit)
   room_for_rows = height - unit * (room_above + room_below)
@@ -65,6 +69,7 @@ pub fn Camera.new(pads: [Pad], frame: Frame) -> Camera {
     },
     unit,
     row_gap,
+    column_gap: min(room_for_column * 0.96, unit * loosest_columns),
     horizon: frame.top + frame.height * share_of_sky + slack * 0.5 + unit * 0.1,
   }
 }
@@ -74,10 +79,13 @@ fn Camera.shrink(self, row: F64) -> F64 { 1.0 / (1.0 + recession * (@front.row -
 // How many pixels one unit takes in this row.
 pub fn Camera.scale(self, row: F64) -> F64 { @unit * @shrink(row) }
 
+// How many pixels there are between this row's columns.
+pub fn Camera.column_width(self, row: F64) -> F64 { @column_gap * @shrink(row) }
+
 // How many pixels there are between this row and the next.
 pub fn Camera.row_height(self, row: F64) -> F64 { @row_gap * @shrink(row) * @shrink(row) }
 
 pub fn Camera.project(self, spot: Spot) -> Point {
   away = spot - @front
-  @anchor + Point { x: away.column / 2.0 * @unit, y: away.row * @row_gap } * @shrink(spot.row)
+  @anchor + Point { x: away.column * @column_gap, y: away.row * @row_gap } * @shrink(spot.row)
 }

@@ -5,8 +5,8 @@ import ../rules/wake { Pad }
 import ./brush { Pen, at, fill_disc, fill_oval, fill_shape, placed, rgb, scatter, stroke_line }
 import ./camera { Camera, Point, Spot, spot_of }
 
-const coast_points = 90
-const shore_width = 0.68
+const coast_points = 120
+const shore_width = 0.64
 const cliff_height = 0.26
 
 pub type Island { coast: List<Spot>, pub readonly meadows: List<Spot> }
@@ -15,31 +15,28 @@ pub fn Island.new(pads: [Pad]) -> Island {
   spots = pads.map(spot_of)
   var middle = Spot {}
   for spot in spots { middle += spot / F64(spots.size) }
-  coast = List.filled_by(coast_points, i => {
-    angle = tau * F64(i) / F64(coast_points)
-    ripple = 0.045 * (angle * 7.0 + F64(pads.size)).sin() + 0.025 * (angle * 13.0).sin()
-    middle + heading(angle) * (reach(spots, middle, angle) + ripple)
+  angles = List.filled_by(coast_points, i => tau * F64(i) / F64(coast_points))
+  limits = angles.map(angle => (angle, extent(spots, middle, angle) + shore_width))
+  coast = angles.map(angle => {
+    ripple = 0.04 * (angle * 5.0 + F64(pads.size)).sin() + 0.015 * (angle * 11.0).sin()
+    distance = reach(limits, angle) + ripple
+    middle + Spot { row: angle.sin(), column: 2.0 * angle.cos() } * distance
   })
 
   Island { coast, meadows: gaps_between(pads) }
 }
 
-// One unit in this direction, where two columns make a unit.
-fn heading(angle: F64) -> Spot { Spot { row: angle.sin(), column: 2.0 * angle.cos() } }
+// How far the farm extends from its middle in one direction, where two columns count as one row.
+fn extent(spots: [Spot], middle: Spot, angle: F64) -> F64 {
+  offsets = spots.map(spot => spot - middle)
+  offsets.map(it => it.column / 2.0 * angle.cos() + it.row * angle.sin()).max() else 0.0
+}
 
-// How far the coast is from the middle. It's as if a band were stretched round the pads, so this
-// finds the nearest of the straight lines that have the whole farm on one side.
-fn reach(spots: [Spot], middle: Spot, angle: F64) -> F64 {
-  var nearest = F64.infinity()
-  for step in -10..=10 {
-    skew = F64(step) * 0.12
-    (across, down) = ((angle + skew).cos(), (angle + skew).sin())
-    extents =
-      spots.map(it => (it.column - middle.column) / 2.0 * across + (it.row - middle.row) * down)
-    nearest = min(nearest, ((extents.max() else 0.0) + shore_width) / skew.cos())
-  }
-
-  nearest
+// Each limit is a straight line round the farm, and the coast is at the first one that's met. So
+// it's as if a band were stretched round the pads.
+fn reach(limits: [(F64, F64)], angle: F64) -> F64 {
+  ahead = limits.filter(limit => (limit.0 - angle).cos() > 0.1)
+  ahead.map(limit => limit.1 / (limit.0 - angle).cos()).min() else shore_width
 }
 
 // The places between the turbines of a row where another could have stood.
