@@ -1,5 +1,6 @@
 // The canvas, which fills the window, and the part of it that the farm is fitted into.
 import browser
+import ./handles { Handles }
 import ./picture/camera { Camera, Frame, Point }
 import ./picture/island { Island }
 import ./picture/motion { Motion }
@@ -14,7 +15,7 @@ var field = Frame {}
 live pads = play.game.puzzle.start.pads()
 live camera = Camera(@pads, @field)
 live island = Island(@pads)
-live scene = Scene { camera: @camera, island: @island, turbines: play.game.farm.turbines }
+live scene = Scene { camera: @camera, island: @island, turbines: play.turbines }
 
 pub view Stage() {
   <canvas
@@ -23,6 +24,7 @@ pub view Stage() {
     on.mount={await animate(element)}
   ></canvas>
   <div class="field" on.mount={follow_size(element)}></div>
+  <Handles camera={@camera}/>
 }
 
 fn follow_size(element: HTMLElement) {
@@ -45,6 +47,7 @@ fn animate(canvas: HTMLCanvasElement) {
     // A hidden tab gets no frames, so a long gap counts as a short one.
     seconds = min(now - last_frame, 250.0) / 1000.0
     last_frame = now
+    play.advance(seconds)
     motion.advance(@scene.turbines.map(turbine => turbine.facing), seconds)
     if @field.height > 0.0 { @scene.paint(pen, fit(canvas, pen), motion) }
   }

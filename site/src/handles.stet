@@ -1,0 +1,51 @@
+// The buttons that lie over the canvas. Each turbine has one to its left and one to its right.
+import icons { Icon }
+import ./picture/camera { Camera, spot_of }
+import ./play
+import ./rules/compass { Side }
+import ./rules/farm { Crank, Turbine }
+import ./words
+
+// A turbine's buttons are centered this many units up its tower.
+const middle_height = 0.32
+
+pub view Handles(camera: Camera) {
+  <div class="handles" role="group" aria-label="Turbines">
+    for i, turbine in play.turbines key i {
+      <Pair index={i} turbine={turbine} camera={camera}/>
+    }
+  </div>
+}
+
+// Together the buttons make a diamond. On staggered rows the diamonds tile the farm, and each one
+// covers its own turbine from foot to hub.
+view Pair(index: Int, turbine: Turbine, camera: Camera) {
+  live row = F64(turbine.pad.row)
+  live foot = camera.project(spot_of(turbine.pad))
+
+  <div
+    class="pair"
+    role="group"
+    aria-label={words.facing(index, turbine.facing)}
+    style.left="{@foot.x}px"
+    style.top="{@foot.y - middle_height * camera.scale(@row)}px"
+    style.width="{2.0 * camera.column_width(@row)}px"
+    style.height="{2.0 * camera.row_height(@row)}px"
+    style.font-size="{max(camera.scale(@row) * 0.24, 20.0)}px"
+  >
+    for side in Side.all { <Handle crank={Crank { turbine: index, side }}/> }
+  </div>
+}
+
+view Handle(crank: Crank) {
+  <button
+    class="plain handle {crank.side.name}"
+    aria-label={words.order(crank)}
+    aria-disabled={play.status != :playing}
+    on.click={play.crank(crank)}
+  >
+    <span>
+      <Icon name={if crank.side == :left { icons.rotate_ccw } else { icons.rotate_cw }}/>
+    </span>
+  </button>
+}

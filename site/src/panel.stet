@@ -1,0 +1,34 @@
+// The card that says how the farm is doing.
+import icons { Icon }
+import ./play
+import ./rules/tour
+import ./words
+
+pub view Panel() {
+  <section class="panel" aria-label="This farm">
+    <hgroup>
+      <p>"Farm 1 of {tour.stops.size}"</p>
+      <h2>{tour.stops[0].title}</h2>
+    </hgroup>
+    <dl>
+      <div><dt>"Facing the storm"</dt><dd>{words.tally(play.turbines)}</dd></div>
+      <div><dt>"Moves"</dt><dd>{play.game.cranks.size}</dd></div>
+      <div><dt>"Par"</dt><dd>{play.game.puzzle.par()}</dd></div>
+    </dl>
+    <p class="lesson">{tour.stops[0].lesson}</p>
+    <Tools/>
+  </section>
+}
+
+view Tools() {
+  live is_untouched = play.game.cranks.is_empty()
+
+  <div class="tools">
+    <button disabled={@is_untouched} on.click={play.undo()}>
+      <Icon name={icons.undo_2}/>"Undo"
+    </button>
+    <button disabled={@is_untouched} on.click={play.restart()}>
+      <Icon name={icons.refresh_ccw}/>"Restart"
+    </button>
+  </div>
+}

@@ -1,0 +1,27 @@
+// What the page's tests do and read.
+import test_tabs { BrowserTab, css, open_blank_tab, wait }
+
+// Every frame has to be painted, so the tests run at a low rate.
+pub fn open(address: Str) -> BrowserTab {
+  tab = open_blank_tab()
+  tab.resize(1280, 720)
+  tab.set_frame_rate(4)
+  tab.visit(address)
+  wait(500ms)
+  tab
+}
+
+// Each order is a button's label without its first word, such as "A left".
+pub fn crank(tab: BrowserTab, orders: [Str]) {
+  for order in orders {
+    tab.click("Crank {order}")
+    wait(2s)
+  }
+}
+
+// How many turbines face the storm, the moves made, and par.
+pub fn figures(tab: BrowserTab) -> List<Text> { tab.texts(css("dd")) }
+
+pub fn facings(tab: BrowserTab) -> List<Text> {
+  List.filled_by(tab.count(css(".pair")), i => tab.name_of(css(".pair:nth-child({i + 1})")))
+}

@@ -1,0 +1,39 @@
+// A cascade as it's shown, one row after another from upwind to downwind.
+import ./farm { Crank, Effect, Farm, Outcome, Turbine }
+
+const rows_per_second = 3.0
+
+// After the last turbine is reached, its wake travels this many rows and dies away.
+const rows_to_fade = 1.5
+
+pub type Replay {
+  before: Farm,
+  pub readonly cascade: List<Outcome>,
+  // The row that the wakes have reached.
+  pub readonly front: F64,
+  last_row: F64,
+}
+
+pub fn Replay.new(before: Farm, crank: Crank) -> Replay {
+  require before.has(crank)
+
+  cascade = before.cascade(crank)
+  first_row = before.turbines[crank.turbine].pad.row
+  last_row = cascade.last_where(it => it.effect != :missed)?.pad.row else first_row
+  Replay { before, cascade, front: F64(first_row), last_row: F64(last_row) }
+}
+
+pub fn Replay.advance(edit self, seconds: F64) { @front += rows_per_second * seconds }
+
+pub fn Replay.is_over(self) -> Bool { @front >= @last_row + rows_to_fade }
+
+// How strongly the wakes still show, from 1 down to 0.
+pub fn Replay.strength(self) -> F64 { (@last_row + rows_to_fade - @front).clamp(0.0, 1.0) }
+
+// The turbines that the wakes have reached have swung, and the others haven't yet.
+pub fn Replay.turbines(self) -> List<Turbine> {
+  List.filled_by(@cascade.size, i => {
+    Outcome { pad, facing, .. } = @cascade[i]
+    if F64(pad.row) <= @front { Turbine { pad, facing } } else { @before.turbines[i] }
+  })
+}
