@@ -4,7 +4,7 @@ import ./handles { Handles }
 import ./picture/camera { Camera, Frame, Point }
 import ./picture/island { Island }
 import ./picture/motion { Motion }
-import ./picture/scene { Scene }
+import ./picture/scene { Cascade, Scene }
 import ./play
 
 // A sharper picture than this costs a phone much more than it shows.
@@ -15,7 +15,12 @@ var field = Frame {}
 live pads = play.game.puzzle.start.pads()
 live camera = Camera(@pads, @field)
 live island = Island(@pads)
-live scene = Scene { camera: @camera, island: @island, turbines: play.turbines }
+live scene = Scene { camera: @camera, island: @island, turbines: play.turbines, cascade: cascade() }
+
+fn cascade() -> Cascade? {
+  replay = try play.replay
+  Cascade { outcomes: replay.cascade, front: replay.front, strength: replay.strength() }
+}
 
 pub view Stage() {
   <canvas

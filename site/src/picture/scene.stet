@@ -1,7 +1,7 @@
 // Paints one frame, from back to front.
 import browser
 import ../rules/compass { stormward }
-import ../rules/farm { Turbine }
+import ../rules/farm { Outcome, Turbine }
 import ../words
 import ./backdrop
 import ./brush { Pen, placed }
@@ -10,9 +10,13 @@ import ./dial
 import ./island { Island }
 import ./motion { Motion }
 import ./turbine
+import ./wakes
+
+// A cascade to draw, as far downwind as the row `front`.
+pub data Cascade { outcomes: List<Outcome>, front: F64, strength: F64 }
 
 // All that the picture needs to know about the game.
-pub data Scene { camera: Camera, island: Island, turbines: List<Turbine> }
+pub data Scene { camera: Camera, island: Island, turbines: List<Turbine>, cascade: Cascade? }
 
 pub fn Scene.paint(self, pen: Pen, size: Point, motion: Motion) {
   pen.line_cap = :round
@@ -20,6 +24,7 @@ pub fn Scene.paint(self, pen: Pen, size: Point, motion: Motion) {
   backdrop.draw_sky(pen, size, @camera.horizon, 0.0)
   backdrop.draw_sea(pen, size, @camera.horizon, 0.0, motion.seconds)
   @island.draw(pen, @camera, motion.seconds)
+  @draw_wakes(pen, motion.seconds)
   for i, head in motion.heads {
     @at_turbine(pen, i, () => {
       turbine.draw_shadow(pen)
@@ -32,6 +37,20 @@ pub fn Scene.paint(self, pen: Pen, size: Point, motion: Motion) {
   }
 
   for i in 0..@turbines.size { dial.draw_name(pen, words.name(i), @foot(i), @scale(i)) }
+}
+
+fn Scene.draw_wakes(self, pen: Pen, seconds: F64) {
+  for it in @turbines {
+    for plume in wakes.plumes(it.pad, it.facing) { plume.draw_calm(pen, @camera, seconds) }
+  }
+
+  cascade = @cascade else return
+  for it in cascade.outcomes {
+    if it.effect.swing() is none { continue }
+    for plume in wakes.plumes(it.pad, it.facing) {
+      plume.draw_rough(pen, @camera, cascade.front, cascade.strength, seconds)
+    }
+  }
 }
 
 fn Scene.foot(self, index: Int) -> Point { @camera.project(spot_of(@turbines[index].pad)) }
