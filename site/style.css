@@ -3,6 +3,8 @@
 @palette { color: #ffc24b; gray: cool }
 
 :root {
+  --leftward: #b9a4ff;
+  --rightward: #ffd35c;
   --radius: 0.7rem;
   --font-heading: "Iowan Old Style", "Palatino Linotype", Palatino, Georgia, serif;
 }

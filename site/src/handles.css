@@ -61,8 +61,21 @@
   stroke-width: 3;
 }
 
-.pair:hover span {
-  opacity: 0.8;
+.pair:has(.aimed) span {
+  opacity: 0.85;
+}
+
+.pair .aimed span {
+  color: #16303c;
+  opacity: 1;
+}
+
+.aimed.left span {
+  background: var(--leftward);
+}
+
+.aimed.right span {
+  background: var(--rightward);
 }
 
 .handle:focus-visible span {

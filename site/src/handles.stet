@@ -42,7 +42,12 @@ view Handle(crank: Crank) {
     class="plain handle {crank.side.name}"
     aria-label={words.order(crank)}
     aria-disabled={play.status != :playing}
-    on.click={play.crank(crank)}
+    class.aimed={play.previewed == crank}
+    on.pointermove={if not event.touch { play.aim_at(crank) }}
+    on.pointerleave={if not event.touch { play.look_away(crank) }}
+    on.keyup={if event.key == "Tab" { play.aim_at(crank) }}
+    on.blur={play.look_away(crank)}
+    on.click={play.press(crank, event.touch)}
   >
     <span>
       <Icon name={if crank.side == :left { icons.rotate_ccw } else { icons.rotate_cw }}/>

@@ -47,6 +47,41 @@ dd {
   font-variant-numeric: tabular-nums;
 }
 
+.forecast {
+  flex: none;
+  min-height: calc(3lh + 1.2rem);
+  padding: 0.6rem 0.8rem;
+  border-radius: var(--radius);
+  background: rgb(255 255 255 / 0.07);
+  font-size: 0.92rem;
+}
+
+.forecast span {
+  color: #a9c3d2;
+}
+
+.forecast .left {
+  color: var(--leftward);
+}
+
+.forecast .right {
+  color: var(--rightward);
+}
+
+.for-finger {
+  display: none;
+}
+
+@media (pointer: coarse) {
+  .for-mouse {
+    display: none;
+  }
+
+  .for-finger {
+    display: inline;
+  }
+}
+
 .tools {
   display: flex;
   gap: 0.5rem;

@@ -16,8 +16,25 @@ pub view Panel() {
       <div><dt>"Par"</dt><dd>{play.game.puzzle.par()}</dd></div>
     </dl>
     <p class="lesson">{tour.stops[0].lesson}</p>
+    <Forecast/>
     <Tools/>
   </section>
+}
+
+view Forecast() {
+  <p class="forecast" role="status">
+    if play.previewed is some(crank) {
+      <strong class={crank.side.name}>"{words.order(crank)}: "</strong>
+      {words.forecast(play.game.preview(crank))}
+    } else {
+      <span class="for-mouse">
+        "Point at either side of a turbine to preview its wakes. Click to crank it."
+      </span>
+      <span class="for-finger">
+        "Tap either side of a turbine to preview its wakes. Tap again to crank it."
+      </span>
+    }
+  </p>
 }
 
 view Tools() {

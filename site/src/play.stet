@@ -14,10 +14,29 @@ pub live turbines = @replay?.turbines() else @game.farm.turbines
 // A game isn't shown as over until its last cascade is.
 pub live status = if @replay is none { @game.status() } else { :playing }
 
-pub fn crank(crank: Crank) {
-  if @replay is not none { return }
+// The crank that the player is pointing at.
+pub var aim: Crank? = none
+
+// The crank whose effects are being shown before it's made.
+pub live previewed = if @replay is none and @status == :playing { @aim } else { none }
+
+pub fn aim_at(crank: Crank) { @aim = crank }
+
+pub fn look_away(crank: Crank) {
+  if @aim == crank { @aim = none }
+}
+
+// A press only ever makes the move that's being previewed. Any other press previews its own move,
+// which is how a finger gets to see one.
+pub fn press(crank: Crank, is_by_finger: Bool) {
+  if @previewed != crank {
+    @aim = crank
+    return
+  }
+
   before = @game.farm
   if @game.crank(crank) { @replay = Replay(before, crank) }
+  if is_by_finger { @aim = none }
 }
 
 pub fn undo() {

@@ -25,3 +25,5 @@ pub fn figures(tab: BrowserTab) -> List<Text> { tab.texts(css("dd")) }
 pub fn facings(tab: BrowserTab) -> List<Text> {
   List.filled_by(tab.count(css(".pair")), i => tab.name_of(css(".pair:nth-child({i + 1})")))
 }
+
+pub fn forecast(tab: BrowserTab) -> Text { tab.texts(css(".forecast")).join("") }

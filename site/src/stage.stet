@@ -18,6 +18,10 @@ live island = Island(@pads)
 live scene = Scene { camera: @camera, island: @island, turbines: play.turbines, cascade: cascade() }
 
 fn cascade() -> Cascade? {
+  if play.previewed is some(crank) {
+    return Cascade { outcomes: play.game.farm.cascade(crank), is_preview: true }
+  }
+
   replay = try play.replay
   Cascade { outcomes: replay.cascade, front: replay.front, strength: replay.strength() }
 }

@@ -74,6 +74,8 @@ pub fn Camera.new(pads: [Pad], frame: Frame) -> Camera {
   }
 }
 
+pub fn Camera.nearest_row(self) -> F64 { @front.row }
+
 fn Camera.shrink(self, row: F64) -> F64 { 1.0 / (1.0 + recession * (@front.row - row)) }
 
 // How many pixels one unit takes in this row.

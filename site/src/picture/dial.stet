@@ -1,21 +1,26 @@
 // The dial round a turbine's foot, which shows how far it is from facing the storm.
 import browser
 import math { pi }
-import ../rules/compass { notches }
+import ../rules/compass { Facing, Side, notches, stormward }
 import ./brush { Pen, at, fill_disc, fill_oval, fill_shape, stroke_line }
 import ./camera { Point, tilt }
 import ./motion { yaw_of }
+import ./wakes { color_of }
 
 const radius = 0.3
 
-pub const aligned_color = "#3fe0b0"
-pub const crooked_color = "#ff6150"
+const ink = "#16303c"
+const paper = "#fbf8ef"
+
+pub fn color_for(facing: Facing) -> Str {
+  if facing == stormward { "#3fe0b0" } else { "#ff6150" }
+}
 
 // The point of the ground that's this far from the foot, in the direction of this yaw.
 fn toward(yaw: F64, distance: F64) -> Point { at(yaw.sin(), -yaw.cos() * tilt) * distance }
 
 pub fn draw(pen: Pen, yaw: F64, color: Str) {
-  fill_oval(pen, at(0.0, 0.025), radius, radius * tilt, "#16303c")
+  fill_oval(pen, at(0.0, 0.025), radius, radius * tilt, ink)
   fill_oval(pen, at(0.0, 0.0), radius, radius * tilt, "#28495a")
   pen.line_width = 0.018
   pen.stroke_style = color
@@ -31,14 +36,44 @@ fn needle(yaw: F64) -> List<Point> {
   [toward(yaw, radius * 1.12), toward(yaw + 0.62 * pi, 0.115), toward(yaw - 0.62 * pi, 0.115)]
 }
 
+// Shows a swing that's to come, with a ring, and the outline of the needle where it will end.
+pub fn draw_swing(pen: Pen, facing: Facing, side: Side) {
+  pen.begin_path()
+  pen.ellipse(0, 0.012, radius + 0.04, radius * tilt + 0.045, 0, 0, 2.0 * pi)
+  pen.line_width = 0.04
+  pen.stroke_style = color_of(side).css()
+  pen.stroke()
+  ghost = needle(yaw_of(facing))
+  fill_shape(pen, ghost, "rgb(255 255 255 / 0.3)")
+  stroke_line(
+    pen,
+    ghost + ghost[..1],
+    0.018,
+    if facing == stormward { color_for(facing) } else { paper },
+  )
+}
+
+// Two arrows that meet head-on, where wakes cancel.
+pub fn draw_standoff(pen: Pen) {
+  middle = at(0.0, -0.24)
+  stroke_line(pen, [middle - at(0.1, 0.0), middle + at(0.1, 0.0)], 0.17, ink)
+  for side in Side.all {
+    back = F64(-side.step)
+    arrow = [at(0.02 * back, 0.0), at(0.125 * back, -0.055), at(0.125 * back, 0.055)]
+    fill_shape(pen, arrow.map(point => middle + point), color_of(side).css())
+  }
+
+  stroke_line(pen, [middle - at(0.0, 0.05), middle + at(0.0, 0.05)], 0.018, paper)
+}
+
 // Text is drawn in pixels and not in units, since browsers round very small fonts.
-pub fn draw_name(pen: Pen, name: Str, foot: Point, scale: F64) {
+pub fn draw_name(pen: Pen, name: Str, foot: Point, scale: F64, swing: Side?) {
   size = max(scale * 0.125, 11.0)
   center = foot + at(0.0, radius * tilt * scale * 0.95)
-  fill_disc(pen, center, size * 0.7, "#fbf8ef")
+  fill_disc(pen, center, size * 0.7, swing.map(side => color_of(side).css()) else paper)
   pen.font = "700 {size.round()}px system-ui, sans-serif"
   pen.text_align = :center
   pen.text_baseline = :middle
-  pen.fill_style = "#16303c"
+  pen.fill_style = ink
   pen.fill_text(name, center.x, center.y + size * 0.06)
 }

@@ -59,7 +59,7 @@ fn draw_tail(pen: Pen, yaw: F64, trim: Str) {
 
 fn draw_rotor(pen: Pen, head: Head, trim: Str) {
   rim = List.filled_by(24, i => on_blade(head.yaw, tau * F64(i) / 24.0, 1.0, 0.0))
-  fill_shape(pen, rim, "rgb(255 255 255 / 0.13)")
+  fill_shape(pen, rim, "rgb(255 255 255 / 0.09)")
 
   // Each pair is a share of the blade's length, and a distance from its spine.
   blade = [(0.0, -0.014), (0.0, 0.014), (0.25, 0.046), (1.0, 0.012), (1.0, -0.01)]

@@ -1,12 +1,14 @@
 // The lanes of disturbed air. Their shapes come from the same lanes that the rules use.
 import browser
-import ../rules/compass { Facing }
+import ../rules/compass { Facing, Side }
 import ../rules/wake { Pad }
-import ./brush { Color, Pen, rgb, stroke_line, trace_line }
+import ./brush { Color, Pen, rgb, trace_line }
 import ./camera { Camera, Point, Spot, spot_of }
 
-pub const leftward_color = rgb(0xb9a4ff)
-pub const rightward_color = rgb(0xffd35c)
+// A push to each side has its own color, which style.css has too.
+pub fn color_of(side: Side) -> Color {
+  rgb(if side == :left { 0xb9a4ff } else { 0xffd35c })
+}
 
 // A plume runs on this many rows past the last place that it can strike.
 const overshoot = 0.36
@@ -34,7 +36,7 @@ pub fn Plume.spot(self, along: F64, across: F64) -> Spot {
 }
 
 fn Plume.color(self) -> Color {
-  if @drift < 0.0 { leftward_color } else { rightward_color }
+  color_of(if @drift < 0.0 { :left } else { :right })
 }
 
 // A line down the plume, which wriggles as time passes.
@@ -46,30 +48,38 @@ fn Plume.streamline(self, camera: Camera, across: F64, length: F64, seconds: F64
   })
 }
 
-// The faint wake of a turbine that's standing still.
-pub fn Plume.draw_calm(self, pen: Pen, camera: Camera, seconds: F64) {
-  scale = camera.scale(@origin.row)
-  pen.set_line_dash([0.13 * scale, 0.16 * scale])
-  for across in [-0.35, 0.35] {
-    pen.line_dash_offset = (across - seconds * 0.3) * scale
-    trace_line(pen, @streamline(camera, across, @length, seconds * 0.4))
-    pen.line_width = 0.013 * scale
-    pen.stroke_style = @fading(pen, camera, rgb(0xffffff), @length, 0.3)
-    pen.stroke()
-  }
+// How much of the plume is drawn, if the wakes have got to the row `front`. It's cut short at the
+// near shore, where there's nothing left for it to strike.
+fn Plume.drawn_length(self, camera: Camera, front: F64) -> F64 {
+  min(@length, min(front, camera.nearest_row() + 0.3) - @origin.row + overshoot)
+}
 
-  pen.set_line_dash(List<F64>())
+fn Plume.fill(
+  self,
+  pen: Pen,
+  camera: Camera,
+  length: F64,
+  color: Color,
+  opacity: F64,
+  seconds: F64,
+) {
+  left_edge = @streamline(camera, -1.0, length, seconds)
+  right_edge = @streamline(camera, 1.0, length, seconds)
+  trace_line(pen, left_edge + right_edge.reversed())
+  pen.fill_style = @fading(pen, camera, color, length, opacity)
+  pen.fill()
+}
+
+// The faint wake of a turbine that isn't swinging.
+pub fn Plume.draw_calm(self, pen: Pen, camera: Camera, seconds: F64) {
+  @fill(pen, camera, @drawn_length(camera, F64.infinity()), rgb(0xffffff), 0.11, seconds * 0.5)
 }
 
 // The rough wake of a turbine that swings, as far downwind as the row `front`.
 pub fn Plume.draw_rough(self, pen: Pen, camera: Camera, front: F64, opacity: F64, seconds: F64) {
-  length = min(@length, front - @origin.row + overshoot)
+  length = @drawn_length(camera, front)
   if length <= overshoot { return }
-  left_edge = @streamline(camera, -1.0, length, seconds)
-  right_edge = @streamline(camera, 1.0, length, seconds)
-  trace_line(pen, left_edge + right_edge.reversed())
-  pen.fill_style = @fading(pen, camera, @color(), length, 0.72 * opacity)
-  pen.fill()
+  @fill(pen, camera, length, @color(), 0.78 * opacity, seconds)
 
   scale = camera.scale(@origin.row)
   pen.set_line_dash([0.2 * scale, 0.12 * scale])
