@@ -15,6 +15,7 @@ var field = Frame {}
 live pads = play.game.puzzle.start.pads()
 live camera = Camera(@pads, @field)
 live island = Island(@pads)
+live progress = F64(play.game.cranks.size) / F64(play.game.puzzle.moves_allowed())
 live scene = Scene { camera: @camera, island: @island, turbines: play.turbines, cascade: cascade() }
 
 fn cascade() -> Cascade? {
@@ -49,7 +50,7 @@ fn follow_size(element: HTMLElement) {
 
 fn animate(canvas: HTMLCanvasElement) {
   pen = canvas.get_context("2d") else return
-  var motion = Motion {}, last_frame = await Window.next_frame()
+  var motion = Motion(), last_frame = await Window.next_frame()
   loop {
     now = await Window.next_frame()
 
@@ -57,7 +58,9 @@ fn animate(canvas: HTMLCanvasElement) {
     seconds = min(now - last_frame, 250.0) / 1000.0
     last_frame = now
     play.advance(seconds)
-    motion.advance(@scene.turbines.map(turbine => turbine.facing), seconds)
+    motion.follow_turbines(play.turbines.map(turbine => turbine.facing), seconds)
+    motion.follow_weather(play.status, @progress, seconds)
+    if not Window.matches_media("(prefers-reduced-motion: reduce)") { motion.stir(seconds) }
     if @field.height > 0.0 { @scene.paint(pen, fit(canvas, pen), motion) }
   }
 }

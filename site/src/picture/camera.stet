@@ -74,6 +74,9 @@ pub fn Camera.new(pads: [Pad], frame: Frame) -> Camera {
   }
 }
 
+// The point on the horizon that the storm comes from.
+pub fn Camera.upwind(self) -> Point { Point { x: @anchor.x, y: @horizon } }
+
 pub fn Camera.nearest_row(self) -> F64 { @front.row }
 
 fn Camera.shrink(self, row: F64) -> F64 { 1.0 / (1.0 + recession * (@front.row - row)) }

@@ -2,14 +2,16 @@
 import browser
 import math { tau }
 import ../rules/wake { Pad }
-import ./brush { Pen, at, fill_disc, fill_oval, fill_shape, placed, rgb, scatter, stroke_line }
+import ./brush {
+  Pen, at, fill_disc, fill_glow, fill_oval, fill_shape, placed, rgb, scatter, stroke_line,
+}
 import ./camera { Camera, Point, Spot, spot_of }
 
 const coast_points = 120
 const shore_width = 0.64
 const cliff_height = 0.26
 
-pub type Island { coast: List<Spot>, pub readonly meadows: List<Spot> }
+pub type Island { coast: List<Spot>, meadows: List<Spot> }
 
 pub fn Island.new(pads: [Pad]) -> Island {
   spots = pads.map(spot_of)
@@ -84,6 +86,36 @@ pub fn Island.draw(self, pen: Pen, camera: Camera, seconds: F64) {
       () => draw_sheep(pen, i, seconds),
     )
   }
+}
+
+// The farm powers a string of lanterns along the near cliff, which light up from the middle.
+pub fn Island.draw_lanterns(self, pen: Pen, camera: Camera, power: F64) {
+  unit = camera.scale(camera.nearest_row())
+  lanterns = @spaced_along_cliff(camera, 0.3 * unit).map(point => point + at(0.0, 0.085 * unit))
+  stroke_line(pen, lanterns, 0.008 * unit, "rgb(50 36 30 / 0.6)")
+  for i, lantern in lanterns {
+    from_middle = (2.0 * F64(i) / F64(lanterns.size) - 1.0).abs()
+    light = (power * 3.0 - from_middle * 1.8).clamp(0.0, 1.0)
+    if light > 0.01 {
+      fill_glow(pen, lantern, 0.19 * unit, rgb(0xffd77a), 0.75 * light)
+    }
+
+    fill_disc(pen, lantern, 0.026 * unit, rgb(0x5d4a40).toward(rgb(0xfffbe0), light).css())
+  }
+}
+
+// Points at least `gap` pixels apart, on the part of the coast that faces the viewer.
+fn Island.spaced_along_cliff(self, camera: Camera, gap: F64) -> List<Point> {
+  coast = @coast.map(spot => camera.project(spot))
+  rightmost = coast.max_by(point => point.x) else return []
+  var points = List<Point>()
+  for point in coast[..coast_points / 2] {
+    if point.y < rightmost.y + gap * 0.6 { continue }
+    if points.last() is some(last) and last.x - point.x < gap { continue }
+    points.push(point)
+  }
+
+  points
 }
 
 // The outline moved down the screen, and closed.

@@ -1,6 +1,8 @@
 // What moves smoothly in the picture, while the game itself moves in notches.
 import math { pi, tau }
 import ../rules/compass { Facing, notches }
+import ../rules/game { Status }
+import ./weather { Weather }
 
 pub fn yaw_of(facing: Facing) -> F64 { tau * F64(facing) / F64(notches) }
 
@@ -29,16 +31,42 @@ pub fn Head.turn_blades(edit self, wind: F64, seconds: F64) {
   @spin += (0.35 + wind * max(@yaw.cos(), 0.0).powi(6)) * seconds
 }
 
-pub data Motion { seconds: F64 = 0.0, heads: List<Head> = [] }
+pub type Motion {
+  // The clock for things that move all the time, such as the waves.
+  pub readonly seconds: F64 = 0.0,
+  pub readonly heads: List<Head> = [],
+  pub readonly weather: Weather = Weather {},
+  status: Status = :playing,
+  seconds_in_status: F64 = 0.0,
+}
 
-pub fn Motion.advance(edit self, facings: [Facing], seconds: F64) {
+pub fn Motion.new() -> Motion { Motion {} }
+
+pub fn Motion.follow_turbines(edit self, facings: [Facing], seconds: F64) {
   if @heads.size != facings.size {
     @heads = List.filled_by(facings.size, i => Head { yaw: 0.0, spin: F64(i) * 1.7 })
   }
 
+  for i, facing in facings { @heads[i].swing_toward(facing, seconds) }
+}
+
+pub fn Motion.follow_weather(edit self, status: Status, progress: F64, seconds: F64) {
+  @seconds_in_status = if status == @status { @seconds_in_status + seconds } else { 0.0 }
+  @status = status
+  @weather.drift_toward(weather.called_for(status, progress, @seconds_in_status), seconds)
+}
+
+// Moves the things that tell the player nothing, which stay still for someone who wants less
+// motion.
+pub fn Motion.stir(edit self, seconds: F64) {
   @seconds += seconds
-  for i, facing in facings {
-    @heads[i].swing_toward(facing, seconds)
-    @heads[i].turn_blades(3.0, seconds)
-  }
+  wind = @weather.wind()
+  for edit head in @heads { head.turn_blades(wind, seconds) }
+}
+
+// A turbine that the squall catches off its guard shudders.
+pub fn Motion.shaken(self, index: Int) -> Head {
+  head = @heads[index]
+  shudder = 0.14 * @weather.rain * min(head.yaw.abs(), 1.0) * (@seconds * 21.0 + F64(index)).sin()
+  Head { ..head, yaw: head.yaw + shudder }
 }

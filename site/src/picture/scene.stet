@@ -3,11 +3,12 @@ import browser
 import ../rules/farm { Outcome, Turbine }
 import ../words
 import ./backdrop
-import ./brush { Pen, placed }
+import ./brush { Pen, placed, rgb }
 import ./camera { Camera, Point, spot_of }
 import ./dial
 import ./island { Island }
 import ./motion { Motion }
+import ./squall
 import ./turbine
 import ./wakes
 
@@ -25,10 +26,30 @@ pub data Scene { camera: Camera, island: Island, turbines: List<Turbine>, cascad
 pub fn Scene.paint(self, pen: Pen, size: Point, motion: Motion) {
   pen.line_cap = :round
   pen.line_join = :round
-  backdrop.draw_sky(pen, size, @camera.horizon, 0.0)
-  backdrop.draw_sea(pen, size, @camera.horizon, 0.0, motion.seconds)
+  @draw_distance(pen, size, motion)
   @island.draw(pen, @camera, motion.seconds)
+
+  // The squall darkens the land, but not the things on it that the player has to read.
+  pen.fill_style = rgb(0x101c38).css(opacity: 0.3 * motion.weather.gloom())
+  pen.fill_rect(0, 0, size.x, size.y)
+
+  @island.draw_lanterns(pen, @camera, motion.weather.power)
   @draw_wakes(pen, motion.seconds)
+  @draw_dials(pen, motion)
+  @draw_turbines(pen, motion)
+  @draw_labels(pen)
+  squall.draw_rain(pen, size, motion.weather.rain, motion.seconds)
+}
+
+fn Scene.draw_distance(self, pen: Pen, size: Point, motion: Motion) {
+  (weather, upwind) = (motion.weather, @camera.upwind())
+  backdrop.draw_sky(pen, size, upwind.y, weather.gloom())
+  squall.draw_rainbow(pen, upwind, size.x, weather.rainbow)
+  backdrop.draw_sea(pen, size, upwind.y, weather.gloom(), motion.seconds)
+  squall.draw_cloud(pen, upwind, max(size.x, 560.0), weather, motion.seconds)
+}
+
+fn Scene.draw_dials(self, pen: Pen, motion: Motion) {
   for i, head in motion.heads {
     @at_turbine(pen, i, () => {
       turbine.draw_shadow(pen)
@@ -38,11 +59,18 @@ pub fn Scene.paint(self, pen: Pen, size: Point, motion: Motion) {
       }
     })
   }
+}
 
-  for i, head in motion.heads {
-    @at_turbine(pen, i, () => turbine.draw(pen, head, @color(i)))
+fn Scene.draw_turbines(self, pen: Pen, motion: Motion) {
+  for i in 0..@turbines.size {
+    @at_turbine(pen, i, () => {
+      turbine.draw_halo(pen, motion.weather.power)
+      turbine.draw(pen, motion.shaken(i), @color(i))
+    })
   }
+}
 
+fn Scene.draw_labels(self, pen: Pen) {
   for i in 0..@turbines.size {
     if @is_held(i) { @at_turbine(pen, i, () => dial.draw_standoff(pen)) }
     dial.draw_name(pen, words.name(i), @foot(i), @scale(i), @foreseen(i)?.effect.swing())

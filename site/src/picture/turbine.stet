@@ -1,7 +1,7 @@
 // One toy turbine, drawn with its foot at the origin. Lengths are in the camera's units.
 import browser
 import math { tau }
-import ./brush { Pen, at, fill_disc, fill_oval, fill_shape, stroke_line }
+import ./brush { Pen, at, fill_disc, fill_glow, fill_oval, fill_shape, rgb, stroke_line }
 import ./camera { Point, tilt }
 import ./motion { Head }
 
@@ -24,6 +24,13 @@ pub fn draw_shadow(pen: Pen) {
   color = "rgb(14 50 40 / 0.2)"
   fill_shape(pen, [at(-0.03, 0.03), at(0.03, -0.03), at(0.44, 0.15), at(0.42, 0.17)], color)
   fill_oval(pen, at(0.48, 0.18), 0.08, 0.03, color)
+}
+
+// A turbine glows while it's making power.
+pub fn draw_halo(pen: Pen, power: F64) {
+  if power > 0.01 {
+    fill_glow(pen, on_head(0.0, rotor_offset, 0.0, 0.0), 0.5, rgb(0xd2fff0), 0.5 * power)
+  }
 }
 
 // `trim` is the color of the tail and of the blades' tips.
@@ -78,7 +85,7 @@ fn on_blade(yaw: F64, angle: F64, along: F64, aside: F64) -> Point {
   radius = along * blade_length
   right = radius * angle.sin() + aside * angle.cos()
   up = radius * angle.cos() - aside * angle.sin()
-  on_head(yaw, rotor_offset + 0.7 * aside, right, up)
+  on_head(yaw, rotor_offset + 0.3 * aside, right, up)
 }
 
 fn fill_outlined(pen: Pen, points: [Point], color: Str) {
