@@ -5,6 +5,8 @@
 :root {
   --leftward: #b9a4ff;
   --rightward: #ffd35c;
+  --glass: rgb(12 30 44 / 0.9);
+  --margin: 1.25rem;
   --radius: 0.7rem;
   --font-heading: "Iowan Old Style", "Palatino Linotype", Palatino, Georgia, serif;
 }
@@ -19,7 +21,7 @@ main {
   grid-template:
     "header field" auto
     "panel field" minmax(0, 1fr)
-    / 22.5rem minmax(0, 1fr);
+    / min(22.5rem, 42vw) minmax(0, 1fr);
   height: 100dvh;
   overflow: hidden;
 }
@@ -35,7 +37,69 @@ canvas {
   grid-area: field;
 }
 
+.glass {
+  position: relative;
+  padding: var(--margin);
+  border: 1px solid rgb(255 255 255 / 0.12);
+  border-radius: 1.1rem;
+  background: var(--glass);
+  box-shadow: 0 0.8rem 2rem rgb(4 18 30 / 0.3);
+}
+
+.glass button:not(.primary) {
+  border-color: transparent;
+  background: rgb(140 200 235 / 0.14);
+}
+
+.glass button:not(.primary, :disabled):hover {
+  background: rgb(140 200 235 / 0.26);
+}
+
 main > header {
   grid-area: header;
-  position: relative;
+  display: flex;
+  flex-wrap: wrap;
+  align-items: center;
+  justify-content: space-between;
+  gap: 0.6rem;
+  margin: var(--margin) 0 var(--margin) var(--margin);
+}
+
+h1 {
+  margin: 0;
+  font-size: 1.75rem;
+  font-style: italic;
+  line-height: 1.15;
+}
+
+/* A window that's taller than it's wide has the cards above and below the farm. */
+@media (max-aspect-ratio: 1/1) {
+  main {
+    grid-template:
+      "header" auto
+      "field" minmax(0, 1fr)
+      "panel" auto
+      / minmax(0, 1fr);
+  }
+}
+
+@media (max-aspect-ratio: 1/1), (max-height: 38rem) {
+  :root {
+    --margin: 0.6rem;
+  }
+
+  main > header.glass {
+    flex-wrap: nowrap;
+    padding-block: 0.3rem;
+  }
+
+  h1 {
+    font-size: 1.1rem;
+  }
+}
+
+@media (max-aspect-ratio: 1/1) {
+  main > header {
+    margin: var(--margin) var(--margin) 0;
+  }
 }

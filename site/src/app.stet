@@ -1,10 +1,12 @@
+import ./countdown { Countdown }
 import ./panel { Panel }
 import ./stage { Stage }
 
 view Page() {
   <main class="dark">
     <Stage/>
-    <header><h1>"Turn Before the Squall"</h1></header>
+    <Countdown/>
+    <header class="glass"><h1>"Turn Before the Squall"</h1></header>
     <Panel/>
   </main>
 }

@@ -60,3 +60,17 @@ test "Undo and Restart stop a cascade that's still playing" {
   wait(2s)
   expect figures(tab) == ["0 of 7", "0", "1"]
 }
+
+test "on a phone, no card covers a turbine, and a verdict doesn't move the farm" {
+  set_time_limit(2m)
+  (width, height) = each((360, 640), (844, 390))
+  tab = open("/")
+  tab.resize(width, height)
+  wait(500ms)
+  pairs = tab.bounding_boxes(css(".pair"))
+  cards = tab.bounding_boxes(css(".glass, .countdown"))
+  expect pairs.all(pair => not cards.any(card => card.overlaps(pair)))
+  expect not tab.overflows_horizontally(css("html"))
+  crank(tab, ["A right"])
+  expect tab.bounding_boxes(css(".pair")) == pairs
+}

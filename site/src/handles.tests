@@ -1,5 +1,5 @@
 import test_tabs { css, open_blank_tab, wait }
-import ./player { facings, figures, forecast, open }
+import ./player { facings, figures, report, open }
 
 with test_tabs
 
@@ -9,7 +9,7 @@ test "pointing at a crank names what it will turn, and just those then turn" {
   tab = open("/")
   before = facings(tab)
   tab.hover("Crank B right")
-  expect forecast(tab) == "Crank B right: B, E and G will turn."
+  expect report(tab) == "Crank B right: B, E and G will turn."
   expect facings(tab) == before and figures(tab)[1] == "0"
   tab.click("Crank B right")
   wait(2s)
@@ -17,15 +17,15 @@ test "pointing at a crank names what it will turn, and just those then turn" {
     == ["B is 2 notches right", "E faces the storm", "G faces the storm"]
 
   // The pointer is still there, so the preview is now of the same crank made again.
-  expect forecast(tab) == "Crank B right: Only B will turn."
+  expect report(tab) == "Crank B right: Only B will turn."
 }
 
 test "the preview goes when the pointer leaves" {
   tab = open("/")
   tab.hover("Crank G left")
-  expect forecast(tab) == "Crank G left: Only G will turn."
+  expect report(tab) == "Crank G left: Only G will turn."
   tab.hover(css("h1"))
-  expect forecast(tab) == resting
+  expect report(tab) == resting
 }
 
 test "a finger's first tap previews, and its second cranks" {
@@ -35,14 +35,13 @@ test "a finger's first tap previews, and its second cranks" {
   tab.visit("/")
   wait(500ms)
   tab.tap("Crank A right")
-  expect forecast(tab) == "Crank A right: A, B, C, D, E, F and G will turn."
+  expect report(tab) == "Crank A right: A, B, C, D, E, F and G will turn."
   tab.tap("Crank F left")
-  expect forecast(tab) == "Crank F left: Only F will turn." and figures(tab)[1] == "0"
+  expect report(tab) == "Crank F left: Only F will turn." and figures(tab)[1] == "0"
   tab.tap("Crank F left")
   wait(2s)
   expect figures(tab) == ["1 of 7", "1", "1"]
-  expect forecast(tab)
-    == "Tap either side of a turbine to preview its wakes. Tap again to crank it."
+  expect report(tab) == "Tap either side of a turbine to preview its wakes. Tap again to crank it."
 }
 
 test "Enter doesn't make one move while the pointer is previewing another" {
@@ -50,7 +49,7 @@ test "Enter doesn't make one move while the pointer is previewing another" {
   tab.focus("Crank F left")
   tab.hover("Crank A right")
   tab.press("enter")
-  expect forecast(tab) == "Crank F left: Only F will turn." and figures(tab)[1] == "0"
+  expect report(tab) == "Crank F left: Only F will turn." and figures(tab)[1] == "0"
   tab.press("enter")
   expect figures(tab)[1] == "1"
 }

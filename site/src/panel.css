@@ -1,18 +1,16 @@
 .panel {
   grid-area: panel;
-  position: relative;
   display: flex;
   flex-direction: column;
   gap: 1rem;
   align-self: end;
-  max-height: calc(100% - 1.25rem);
-  margin: 0 0 1.25rem 1.25rem;
-  padding: 1.25rem;
+  max-height: calc(100% - var(--margin));
+  margin: 0 0 var(--margin) var(--margin);
   overflow-y: auto;
-  border: 1px solid rgb(255 255 255 / 0.12);
-  border-radius: 1.1rem;
-  background: rgb(12 30 44 / 0.88);
-  box-shadow: 0 0.8rem 2rem rgb(4 18 30 / 0.35);
+}
+
+.panel > * {
+  margin: 0;
 }
 
 hgroup p,
@@ -23,6 +21,7 @@ dt {
 }
 
 h2 {
+  font-family: var(--font-heading);
   font-size: 1.7rem;
   line-height: 1.15;
 }
@@ -47,24 +46,24 @@ dd {
   font-variant-numeric: tabular-nums;
 }
 
-.forecast {
+.report {
   flex: none;
-  min-height: calc(3lh + 1.2rem);
+  min-height: calc(3lh + 1.6rem);
   padding: 0.6rem 0.8rem;
   border-radius: var(--radius);
   background: rgb(255 255 255 / 0.07);
   font-size: 0.92rem;
 }
 
-.forecast span {
+.report > span {
   color: #a9c3d2;
 }
 
-.forecast .left {
+.report .left {
   color: var(--leftward);
 }
 
-.forecast .right {
+.report .right {
   color: var(--rightward);
 }
 
@@ -88,6 +87,80 @@ dd {
 }
 
 .tools button {
+  min-height: 2.5rem;
   flex: 1;
   padding-inline: 0.5rem;
+}
+
+/* Under the farm, the card keeps one height whatever it says, so the turbines don't move. */
+@media (max-aspect-ratio: 1/1) {
+  .panel {
+    display: grid;
+    grid-template-columns: minmax(0, 1fr) auto;
+    gap: 0.5rem 0.75rem;
+    max-height: 50dvh;
+    margin: 0 var(--margin) var(--margin);
+    font-size: 0.9rem;
+  }
+
+  .lesson,
+  .report,
+  .tools {
+    grid-column: 1 / -1;
+  }
+
+  h2 {
+    font-size: 1.15rem;
+  }
+
+  hgroup p,
+  dt {
+    font-size: 0.72rem;
+  }
+
+  dl {
+    gap: 0.75rem;
+    padding: 0;
+    border: 0;
+  }
+
+  dd {
+    font-size: 1rem;
+  }
+
+  .report {
+    height: calc(3lh + 1.1rem);
+    min-height: 0;
+    padding-block: 0.4rem;
+    overflow-y: auto;
+    font-size: 0.85rem;
+  }
+}
+
+@media (min-aspect-ratio: 1/1) and (max-height: 38rem) {
+  .panel {
+    gap: 0.5rem;
+    font-size: 0.85rem;
+  }
+
+  h2,
+  dd {
+    font-size: 1.05rem;
+  }
+
+  dl {
+    padding: 0;
+    border: 0;
+  }
+
+  .report {
+    min-height: calc(3lh + 0.8rem);
+    padding-block: 0.4rem;
+    font-size: 0.8rem;
+  }
+
+  .tools {
+    position: sticky;
+    bottom: 0;
+  }
 }

@@ -2,10 +2,11 @@
 import icons { Icon }
 import ./play
 import ./rules/tour
+import ./verdict { Verdict }
 import ./words
 
 pub view Panel() {
-  <section class="panel" aria-label="This farm">
+  <section class="panel glass" aria-label="This farm">
     <hgroup>
       <p>"Farm 1 of {tour.stops.size}"</p>
       <h2>{tour.stops[0].title}</h2>
@@ -16,14 +17,16 @@ pub view Panel() {
       <div><dt>"Par"</dt><dd>{play.game.puzzle.par()}</dd></div>
     </dl>
     <p class="lesson">{tour.stops[0].lesson}</p>
-    <Forecast/>
+    <Report/>
     <Tools/>
   </section>
 }
 
-view Forecast() {
-  <p class="forecast" role="status">
-    if play.previewed is some(crank) {
+view Report() {
+  <div class="report" role="status">
+    if play.status != :playing {
+      <Verdict/>
+    } else if play.previewed is some(crank) {
       <strong class={crank.side.name}>"{words.order(crank)}: "</strong>
       {words.forecast(play.game.preview(crank))}
     } else {
@@ -34,7 +37,7 @@ view Forecast() {
         "Tap either side of a turbine to preview its wakes. Tap again to crank it."
       </span>
     }
-  </p>
+  </div>
 }
 
 view Tools() {

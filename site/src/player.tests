@@ -26,4 +26,6 @@ pub fn facings(tab: BrowserTab) -> List<Text> {
   List.filled_by(tab.count(css(".pair")), i => tab.name_of(css(".pair:nth-child({i + 1})")))
 }
 
-pub fn forecast(tab: BrowserTab) -> Text { tab.texts(css(".forecast")).join("") }
+pub fn report(tab: BrowserTab) -> Text { tab.texts(css(".report")).join("") }
+
+pub fn countdown(tab: BrowserTab) -> Text { tab.texts(css(".countdown")).join("") }

@@ -1,7 +1,7 @@
 // What the page says about the game.
 import ./rules/compass { Facing, notches_between, side_faced, stormward }
 import ./rules/farm { Crank, Turbine }
-import ./rules/game { Preview }
+import ./rules/game { Preview, Status }
 
 // Turbines are lettered from the far left to the near right.
 pub fn name(turbine: Int) -> Text { "{Char(u8(Int('A') + turbine))}" }
@@ -34,4 +34,27 @@ pub fn forecast(preview: Preview) -> Text {
 
   if preview.held.is_empty() { return "{turning} will turn." }
   "{turning} will turn. Wakes cancel at {names(preview.held)}."
+}
+
+pub fn countdown(status: Status, moves_left: Int) -> Text {
+  if status == :aligned { return "Full power" }
+  if moves_left == 0 {
+    "The squall is here"
+  } else {
+    "Squall in {moves_left.with_noun("move", "moves")}"
+  }
+}
+
+pub fn score(moves: Int, par: Int) -> Text {
+  made = moves.with_noun("move", "moves")
+  if moves <= par {
+    return "You did it in {made}, and it can't be done in fewer."
+  }
+
+  "You did it in {made}. It can be done in {par}."
+}
+
+pub fn stragglers(turbines: [Turbine]) -> Text {
+  crooked = turbines.count(turbine => turbine.facing != stormward)
+  "{crooked.with_noun("turbine wasn't", "turbines weren't")} facing it. Undo a move, or start again."
 }

@@ -1,0 +1,56 @@
+h3 {
+  display: flex;
+  align-items: center;
+  justify-content: space-between;
+  margin: 0 0 0.2rem;
+  color: #3fe0b0;
+  font-size: 1.1rem;
+}
+
+.caught {
+  color: #ff9486;
+}
+
+p {
+  margin: 0;
+}
+
+.stars {
+  display: inline-flex;
+  gap: 0.1em;
+  color: rgb(255 255 255 / 0.3);
+}
+
+.stars > span {
+  display: flex;
+}
+
+.stars :global(svg) {
+  width: 1.15em;
+  height: 1.15em;
+}
+
+.earned :global(svg) {
+  color: var(--rightward);
+  fill: currentColor;
+}
+
+@media (prefers-reduced-motion: no-preference) {
+  .verdict .earned {
+    animation: pop 450ms cubic-bezier(0.3, 1.8, 0.5, 1) backwards;
+  }
+
+  .verdict .earned:nth-child(2) {
+    animation-delay: 180ms;
+  }
+
+  .verdict .earned:nth-child(3) {
+    animation-delay: 360ms;
+  }
+}
+
+@keyframes pop {
+  from {
+    scale: 0;
+  }
+}
