@@ -1,22 +1,21 @@
 // The card that says how the farm is doing.
 import icons { Icon }
 import ./play
-import ./rules/tour
 import ./verdict { Verdict }
 import ./words
 
 pub view Panel() {
   <section class="panel glass" aria-label="This farm">
     <hgroup>
-      <p>"Farm 1 of {tour.stops.size}"</p>
-      <h2>{tour.stops[0].title}</h2>
+      <p>{words.subtitle(play.place)}</p>
+      <h2>{words.title(play.place)}</h2>
     </hgroup>
     <dl>
       <div><dt>"Facing the storm"</dt><dd>{words.tally(play.turbines)}</dd></div>
       <div><dt>"Moves"</dt><dd>{play.game.cranks.size}</dd></div>
       <div><dt>"Par"</dt><dd>{play.game.puzzle.par()}</dd></div>
     </dl>
-    <p class="lesson">{tour.stops[0].lesson}</p>
+    <p class="lesson">{words.lesson(play.place)}</p>
     <Report/>
     <Tools/>
   </section>
@@ -50,5 +49,8 @@ view Tools() {
     <button disabled={@is_untouched} on.click={play.restart()}>
       <Icon name={icons.refresh_ccw}/>"Restart"
     </button>
+    if play.status == :aligned {
+      <button class="primary" autofocus on.click={play.go_on()}>"Next farm"</button>
+    }
   </div>
 }

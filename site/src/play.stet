@@ -1,10 +1,23 @@
 // The game that's being played, and what the player is doing to it.
+import router
+import storage
 import ./rules/farm { Crank }
-import ./rules/game { Game }
+import ./rules/game { Game, Stars }
+import ./rules/logbook { Logbook }
+import ./rules/place { Place }
 import ./rules/replay { Replay }
-import ./rules/tour
+import ./rules/wild { Seed }
 
-pub var game = Game(tour.stops[0].puzzle())
+live saved = storage.slot("logbook", Logbook {})
+pub live logbook = @saved.value
+
+// The address names the farm, so it can be shared and Back works. An address that names none gets
+// the one that the player had got to when the page opened.
+var home = @logbook.resume_at()
+live addressed = Place.from_code(router.query("farm") else "") else @home
+
+pub var place = @addressed
+pub var game = Game(@place.puzzle())
 
 // The game takes a move at once, and this shows it happening.
 pub var replay: Replay? = none
@@ -37,7 +50,10 @@ pub fn press(crank: Crank, is_by_finger: Bool) {
   before = @game.farm
   if @game.crank(crank) { @replay = Replay(before, crank) }
   if is_by_finger { @aim = none }
+  if @game.stars() is some(stars) { save_score(@place, stars) }
 }
+
+fn save_score(aligned: Place, stars: Stars) { @saved.change(it => it.record(aligned, stars)) }
 
 pub fn undo() {
   @replay = none
@@ -52,4 +68,20 @@ pub fn restart() {
 pub fn advance(seconds: F64) {
   if edit @replay is some(replay) { replay.advance(seconds) }
   if @replay?.is_over() == true { @replay = none }
+}
+
+pub fn go_to(destination: Place) { router.push("?farm={destination.code()}") }
+
+pub fn new_seed() -> Seed { Random.below(wild.seed_count) }
+
+pub fn go_on() { go_to(@place.next(new_seed())) }
+
+task follow_address {
+  restart on @addressed
+
+  if @addressed == @place { return }
+  @place = @addressed
+  @game = Game(@place.puzzle())
+  @replay = none
+  @aim = none
 }

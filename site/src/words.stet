@@ -2,6 +2,8 @@
 import ./rules/compass { Facing, notches_between, side_faced, stormward }
 import ./rules/farm { Crank, Turbine }
 import ./rules/game { Preview, Status }
+import ./rules/place { Place }
+import ./rules/tour { stops }
 
 // Turbines are lettered from the far left to the near right.
 pub fn name(turbine: Int) -> Text { "{Char(u8(Int('A') + turbine))}" }
@@ -57,4 +59,20 @@ pub fn score(moves: Int, par: Int) -> Text {
 pub fn stragglers(turbines: [Turbine]) -> Text {
   crooked = turbines.count(turbine => turbine.facing != stormward)
   "{crooked.with_noun("turbine wasn't", "turbines weren't")} facing it. Undo a move, or start again."
+}
+
+pub fn title(place: Place) -> Text {
+  match place {
+    :stop(index) => stops[index].title
+    :wild(force, seed) => "{force.title} {seed}"
+  }
+}
+
+pub fn subtitle(place: Place) -> Text {
+  if place is :stop(index) { "Farm {index + 1} of {stops.size}" } else { "Wild farm" }
+}
+
+pub fn lesson(place: Place) -> Text {
+  if place is :stop(index) { return stops[index].lesson }
+  "This farm was made up from its number. Send a friend the page's address, and they'll get the same one."
 }

@@ -83,6 +83,8 @@ pub const stops: List<Stop> = [
   },
 ]
 
+pub const stop_count: Int = stops.size
+
 pub fn Stop.puzzle(self) -> Puzzle {
   Puzzle.solved_by(read_map(@map), @solution.words().list().map(read_crank))
 }

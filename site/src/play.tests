@@ -1,0 +1,57 @@
+import test_tabs { BrowserTab, css, wait }
+import ./player { countdown, crank, facings, figures, open }
+
+with test_tabs
+
+fn heading(tab: BrowserTab) -> List<Text> { tab.texts(css(".panel hgroup > *")) }
+
+test "Next farm goes on to the second, and Back returns to a fresh first" {
+  tab = open("/")
+  expect not tab.is_visible("Next farm")
+  crank(tab, ["A right"])
+  expect heading(tab) == ["Farm 1 of 12", "First Gust"] and tab.is_focused("Next farm")
+  tab.click("Next farm")
+  expect heading(tab) == ["Farm 2 of 12", "Crooked Lane"] and tab.address() == "/?farm=2"
+  expect figures(tab) == ["0 of 7", "0", "2"] and countdown(tab) == "Squall in 4 moves"
+  tab.back()
+  expect heading(tab) == ["Farm 1 of 12", "First Gust"] and figures(tab) == ["0 of 7", "0", "1"]
+}
+
+test "a win counts even if the page is left during its cascade" {
+  tab = open("/")
+  tab.click("Crank A right")
+  tab.reload()
+  expect heading(tab)[0] == "Farm 2 of 12"
+}
+
+test "going back during a cascade leaves none of it on the other farm" {
+  tab = open("/")
+  crank(tab, ["A right"])
+  tab.click("Next farm")
+  tab.click("Crank A left")
+  tab.back()
+  wait(250ms)
+  expect figures(tab) == ["0 of 7", "0", "1"] and facings(tab)[0] == "A is 1 notch left"
+}
+
+test "an address opens its wild farm" {
+  tab = open("/?farm=breeze-7")
+  expect heading(tab) == ["Wild farm", "Breeze 7"] and figures(tab) == ["4 of 10", "0", "2"]
+}
+
+test "a bad address or a damaged logbook still gives a game" {
+  tab = open("/?farm=99")
+  expect heading(tab)[0] == "Farm 1 of 12"
+  tab.store(:local, "logbook", `{"best": {"1": 17}}`)
+  tab.reload()
+  expect heading(tab)[0] == "Farm 1 of 12"
+}
+
+test "the last farm can be won in par, and leads on to a wild one" {
+  set_time_limit(2m)
+  tab = open("/?farm=12")
+  crank(tab, ["E left", "B left", "A right", "C right", "B left"])
+  expect figures(tab) == ["19 of 19", "5", "5"] and tab.name_of(css(".stars")) == "3 of 3 stars"
+  tab.click("Next farm")
+  expect tab.address().starts_with("/?farm=tempest-") and figures(tab)[1..] == ["0", "4"]
+}

@@ -1,0 +1,50 @@
+// Which farm is being played, and how an address names it.
+import ./puzzle { Puzzle }
+import ./tour { stops }
+import ./wild { Force, Seed }
+
+pub type StopIndex = Int where 0 <= it < tour.stop_count
+
+pub type Place = stop(StopIndex) | wild(Force, Seed)
+
+pub fn Place.puzzle(self) -> Puzzle {
+  match self {
+    :stop(index) => stops[index].puzzle()
+    :wild(force, seed) => wild.generate(force, seed)
+  }
+}
+
+// Such as "3" for the tour's third farm, or "gale-4821".
+pub fn Place.code(self) -> Text {
+  match self {
+    :stop(index) => "{index + 1}"
+    :wild(force, seed) => "{force.name}-{seed}"
+  }
+}
+
+pub fn Place.from_code(code: Str) -> Place? {
+  (first, second) = code.cut('-')
+  if second is some(seed) {
+    return :wild(try Force.from_name(first), try Seed.of(try seed.to_int()))
+  }
+
+  number = try first.to_int()
+  if 1 <= number <= tour.stop_count { :stop(number - 1) } else { none }
+}
+
+// The tour's next farm, or else a wild one with this seed.
+pub fn Place.next(self, seed: Seed) -> Place {
+  match self {
+    :stop(index) if index + 1 < tour.stop_count => :stop(index + 1)
+    :stop(_) => :wild(:tempest, seed)
+    :wild(force, _) => :wild(force, seed)
+  }
+}
+
+test "a place's code reads back" (place: Place) { expect Place.from_code(place.code()) == place }
+
+expect Place.from_code(
+  each("", "0", "13", "x", "-1", "gale", "gale-", "gale--1", "gale-100000", "fog-1")
+) is none
+
+expect Place.stop(0).next(5) == :stop(1) and Place.stop(11).next(5) == :wild(:tempest, 5)
