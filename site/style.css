@@ -39,6 +39,7 @@ canvas {
 
 .glass {
   position: relative;
+  z-index: 1;
   padding: var(--margin);
   border: 1px solid rgb(255 255 255 / 0.12);
   border-radius: 1.1rem;
@@ -63,6 +64,26 @@ main > header {
   justify-content: space-between;
   gap: 0.6rem;
   margin: var(--margin) 0 var(--margin) var(--margin);
+}
+
+main > header nav {
+  display: flex;
+  flex: 1 0 auto;
+  gap: 0.4rem;
+}
+
+main > header button {
+  flex: 1 0 auto;
+  padding-inline: 0.6rem;
+}
+
+dialog {
+  background: #0f2535;
+}
+
+dialog h2 {
+  font-family: var(--font-heading);
+  font-size: 1.35rem;
 }
 
 h1 {
@@ -91,6 +112,15 @@ h1 {
   main > header.glass {
     flex-wrap: nowrap;
     padding-block: 0.3rem;
+    padding-right: 0.3rem;
+  }
+
+  main > header nav {
+    flex: none;
+  }
+
+  main > header button span {
+    display: none;
   }
 
   h1 {

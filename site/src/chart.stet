@@ -1,0 +1,71 @@
+// The dialog for choosing a farm.
+import icons { Icon }
+import widgets/dialog
+import ./play
+import ./rules/place { Place, StopIndex }
+import ./rules/tour
+import ./rules/wild { Force }
+import ./verdict { StarRow }
+
+pub view Chart(on.close) {
+  fn choose(place: Place) {
+    play.go_to(place)
+    on.close()
+  }
+
+  <dialog.Dialog class="chart" aria-label="Farms" on.close={on.close()}>
+    <header>
+      <h2>"The tour"</h2>
+      <p class="total">"{play.logbook.total()} of {3 * tour.stop_count} stars"</p>
+      <button class="ghost icon" aria-label="Close" on.click={on.close()}>
+        <Icon name={icons.x}/>
+      </button>
+    </header>
+    <div class="stops">
+      for index in 0..tour.stop_count { <Tile index={index} on.choose={choose(:stop(index))}/> }
+    </div>
+    <h2>"Or a new wild farm"</h2>
+    <div class="forces">
+      for force in Force.all {
+        <button
+          class="plain tile"
+          aria-label={force.title}
+          on.click={choose(:wild(force, play.new_seed()))}
+        >
+          <strong>{force.title}</strong>
+          <small>"{force.turbines} turbines, par {force.par}"</small>
+        </button>
+      }
+    </div>
+  </dialog.Dialog>
+}
+
+view Tile(index: StopIndex, on.choose) {
+  live stop = tour.stops[index]
+  live is_current = play.place == :stop(index)
+
+  <button
+    class="plain tile"
+    aria-current={@is_current}
+    autofocus={@is_current}
+    on.click={on.choose()}
+  >
+    <Plan stop={@stop}/>
+    <strong>"{index + 1}. {@stop.title}"</strong>
+    <StarRow stars={play.logbook.stars(:stop(index))}/>
+  </button>
+}
+
+// A farm from above, with a dot for each turbine.
+view Plan(stop: tour.Stop) {
+  live pads = stop.puzzle().start.pads()
+  live right = @pads.map(pad => pad.column).max() else 0
+  live left = @pads.map(pad => pad.column).min() else 0
+  live depth = @pads.map(pad => pad.row).max() else 0
+
+  <svg viewBox="-10 -6 20 12" aria-hidden="true">
+    for i, pad in @pads key i {
+      <circle cx={2 * pad.column - @left - @right} cy={1.2 * F64(2 * pad.row - @depth)} r="0.85"/>
+    }
+  </svg>
+}
