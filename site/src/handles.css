@@ -65,20 +65,36 @@
   opacity: 0.85;
 }
 
-.pair .aimed span {
+.pair .handle:is(.aimed, .beckoning) span {
   color: #16303c;
   opacity: 1;
 }
 
-.aimed.left span {
+.left:is(.aimed, .beckoning) span {
   background: var(--leftward);
 }
 
-.aimed.right span {
+.right:is(.aimed, .beckoning) span {
   background: var(--rightward);
 }
 
 .handle:focus-visible span {
   opacity: 1;
   outline: 2px solid white;
+}
+
+@media (prefers-reduced-motion: no-preference) {
+  .beckoning:not(.aimed) span {
+    animation: beckon 1.3s ease-out infinite;
+  }
+}
+
+@keyframes beckon {
+  from {
+    box-shadow: 0 0 0 0 white;
+  }
+
+  to {
+    box-shadow: 0 0 0 0.3em transparent;
+  }
 }

@@ -42,6 +42,7 @@ view Handle(crank: Crank) {
     class="plain handle {crank.side.name}"
     aria-label={words.order(crank)}
     aria-disabled={play.status != :playing}
+    class.beckoning={play.beckoning == crank}
     class.aimed={play.previewed == crank}
     on.pointermove={if not event.touch { play.aim_at(crank) }}
     on.pointerleave={if not event.touch { play.look_away(crank) }}

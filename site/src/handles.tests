@@ -31,17 +31,19 @@ test "the preview goes when the pointer leaves" {
 test "a finger's first tap previews, and its second cranks" {
   tab = open_blank_tab()
   tab.add_touch_screen()
+  tab.resize(1280, 720)
   tab.set_frame_rate(4)
   tab.visit("/")
   wait(500ms)
   tab.tap("Crank A right")
-  expect report(tab) == "Crank A right: A, B, C, D, E, F and G will turn."
+  expect report(tab) == "Crank A right: A, B, C, D, E, F and G will turn. Tap again to crank it."
   tab.tap("Crank F left")
-  expect report(tab) == "Crank F left: Only F will turn." and figures(tab)[1] == "0"
+  expect report(tab) == "Crank F left: Only F will turn. Tap again to crank it."
+  expect figures(tab)[1] == "0"
   tab.tap("Crank F left")
   wait(2s)
   expect figures(tab) == ["1 of 7", "1", "1"]
-  expect report(tab) == "Tap either side of a turbine to preview its wakes. Tap again to crank it."
+  expect report(tab) == "Tap either side of a turbine to preview its wakes."
 }
 
 test "Enter doesn't make one move while the pointer is previewing another" {

@@ -55,7 +55,8 @@ dd {
   font-size: 0.92rem;
 }
 
-.report > span {
+.controls,
+.for-finger {
   color: #a9c3d2;
 }
 
@@ -67,7 +68,8 @@ dd {
   color: var(--rightward);
 }
 
-.for-finger {
+.for-finger,
+.boxed-lesson {
   display: none;
 }
 
@@ -103,7 +105,6 @@ dd {
     font-size: 0.9rem;
   }
 
-  .lesson,
   .report,
   .tools {
     grid-column: 1 / -1;
@@ -162,5 +163,17 @@ dd {
   .tools {
     position: sticky;
     bottom: 0;
+  }
+}
+
+/* Where room is short, the lesson shares the report's box. */
+@media (max-aspect-ratio: 1/1), (max-height: 38rem) {
+  .lesson,
+  .report .controls {
+    display: none;
+  }
+
+  .boxed-lesson {
+    display: inline;
   }
 }

@@ -28,13 +28,16 @@ view Report() {
     } else if play.previewed is some(crank) {
       <strong class={crank.side.name}>"{words.order(crank)}: "</strong>
       {words.forecast(play.game.preview(crank))}
+      <span class="for-finger">" Tap again to crank it."</span>
+    } else if play.hint is some(hint) {
+      <strong>"Hint: "</strong>
+      {words.hint(hint)}
     } else {
-      <span class="for-mouse">
+      <span class="boxed-lesson">{words.lesson(play.place)}</span>
+      <span class="controls for-mouse">
         "Point at either side of a turbine to preview its wakes. Click to crank it."
       </span>
-      <span class="for-finger">
-        "Tap either side of a turbine to preview its wakes. Tap again to crank it."
-      </span>
+      <span class="controls for-finger">"Tap either side of a turbine to preview its wakes."</span>
     }
   </div>
 }
@@ -51,6 +54,10 @@ view Tools() {
     </button>
     if play.status == :aligned {
       <button class="primary" autofocus on.click={play.go_on()}>"Next farm"</button>
+    } else {
+      <button aria-disabled={not play.can_move} on.click={play.ask_for_hint()}>
+        <Icon name={icons.lightbulb}/>"Hint"
+      </button>
     }
   </div>
 }

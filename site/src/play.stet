@@ -6,6 +6,7 @@ import ./rules/game { Game, Stars }
 import ./rules/logbook { Logbook }
 import ./rules/place { Place }
 import ./rules/replay { Replay }
+import ./rules/solver { Hint }
 import ./rules/wild { Seed }
 
 live saved = storage.slot("logbook", Logbook {})
@@ -31,7 +32,27 @@ pub live status = if @replay is none { @game.status() } else { :playing }
 pub var aim: Crank? = none
 
 // The crank whose effects are being shown before it's made.
-pub live previewed = if @replay is none and @status == :playing { @aim } else { none }
+pub live previewed = if @can_move { @aim } else { none }
+
+// A hint lasts until the farm changes.
+pub var hint: Hint? = none
+
+// The button that asks to be pressed. A newcomer gets one without asking.
+pub live beckoning: Crank? = if @hint is some(:next(crank, _)) {
+  crank
+} else if @place == :stop(0) and @game.cranks.is_empty() {
+  @game.puzzle.solution[0]
+} else {
+  none
+}
+
+pub live can_move = @replay is none and @status == :playing
+
+pub fn ask_for_hint() {
+  if not @can_move { return }
+  @hint = solver.hint(@game.farm, @game.moves_left())
+  @aim = none
+}
 
 pub fn aim_at(crank: Crank) { @aim = crank }
 
@@ -48,7 +69,9 @@ pub fn press(crank: Crank, is_by_finger: Bool) {
   }
 
   before = @game.farm
-  if @game.crank(crank) { @replay = Replay(before, crank) }
+  if not @game.crank(crank) { return }
+  @replay = Replay(before, crank)
+  @hint = none
   if is_by_finger { @aim = none }
   if @game.stars() is some(stars) { save_score(@place, stars) }
 }
@@ -56,13 +79,18 @@ pub fn press(crank: Crank, is_by_finger: Bool) {
 fn save_score(aligned: Place, stars: Stars) { @saved.change(it => it.record(aligned, stars)) }
 
 pub fn undo() {
-  @replay = none
   @game.undo()
+  forget_last_move()
 }
 
 pub fn restart() {
-  @replay = none
   @game = Game(@game.puzzle)
+  forget_last_move()
+}
+
+fn forget_last_move() {
+  @replay = none
+  @hint = none
 }
 
 pub fn advance(seconds: F64) {
@@ -82,6 +110,6 @@ task follow_address {
   if @addressed == @place { return }
   @place = @addressed
   @game = Game(@place.puzzle())
-  @replay = none
   @aim = none
+  forget_last_move()
 }

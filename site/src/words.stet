@@ -3,6 +3,7 @@ import ./rules/compass { Facing, notches_between, side_faced, stormward }
 import ./rules/farm { Crank, Turbine }
 import ./rules/game { Preview, Status }
 import ./rules/place { Place }
+import ./rules/solver { Hint }
 import ./rules/tour { stops }
 
 // Turbines are lettered from the far left to the near right.
@@ -36,6 +37,14 @@ pub fn forecast(preview: Preview) -> Text {
 
   if preview.held.is_empty() { return "{turning} will turn." }
   "{turning} will turn. Wakes cancel at {names(preview.held)}."
+}
+
+pub fn hint(hint: Hint) -> Text {
+  match hint {
+    :next(crank, 1) => "{order(crank)}, and the whole farm will face the storm."
+    :next(crank, moves) => "{order(crank)}. It's the first of {moves} moves that align the farm."
+    :too_late => "From here the farm can't be aligned in time. Undo a move, and ask again."
+  }
 }
 
 pub fn countdown(status: Status, moves_left: Int) -> Text {
@@ -74,5 +83,5 @@ pub fn subtitle(place: Place) -> Text {
 
 pub fn lesson(place: Place) -> Text {
   if place is :stop(index) { return stops[index].lesson }
-  "This farm was made up from its number. Send a friend the page's address, and they'll get the same one."
+  "Send a friend this page's address, and they'll get the very same farm."
 }

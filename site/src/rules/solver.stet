@@ -3,12 +3,13 @@
 // Nothing that happens downwind affects a turbine. So the search goes down the farm one turbine at
 // a time, and slots that turbine's cranks into the plan, which can't spoil the ones before it.
 import ./compass { Side, notches_between, stormward, turned }
-import ./farm { Crank, Farm, played }
+import ./farm { Crank, Farm }
 
 // Returns none if it takes more than `most_moves`.
 pub fn shortest_plan(farm: Farm, most_moves: Int) -> List<Crank>? {
+  blank = Draft { plan: [], ending: farm }
   for budget in 0..=most_moves {
-    if finish(farm, Draft { plan: [], ending: farm }, budget) is some(plan) { return plan }
+    if finish(farm, blank, budget) is some(plan) { return plan }
   }
 
   none
@@ -41,6 +42,17 @@ fn Draft.with_crank(self, start: Farm, side: Side, slot: Int) -> Draft {
   var plan = @plan
   plan.insert(slot, Crank { turbine: @turbine, side })
   Draft { ending: start.after_all(plan), plan, turbine: @turbine, first_slot: slot + 1 }
+}
+
+// The next crank of the shortest plan and that plan's length, or else the news that there's no
+// time.
+pub type Hint = next(crank: Crank, moves: Int) | too_late
+
+pub fn hint(farm: Farm, moves_left: Int) -> Hint {
+  require not farm.is_aligned()
+
+  plan = shortest_plan(farm, moves_left) else return :too_late
+  :next(plan[0], plan.size)
 }
 
 // How many moves it takes to do the obvious thing, which is always to crank the first crooked

@@ -1,0 +1,44 @@
+import test_tabs { css, wait }
+import ./player { crank, open, report }
+
+with test_tabs
+
+test "following the hints wins in par" {
+  tab = open("/?farm=4")
+  expect tab.count(css(".beckoning")) == 0
+  tab.click("Hint")
+  expect report(tab) == "Hint: Crank B left. It's the first of 2 moves that align the farm."
+  expect tab.name_of(css(".beckoning")) == "Crank B left"
+  crank(tab, ["B left"])
+  expect tab.count(css(".beckoning")) == 0
+  tab.click("Hint")
+  expect report(tab) == "Hint: Crank A left, and the whole farm will face the storm."
+  crank(tab, ["A left"])
+  expect tab.name_of(css(".stars")) == "3 of 3 stars"
+}
+
+test "a hint says when it's too late, and goes with the Undo that it asks for" {
+  tab = open("/")
+  crank(tab, ["F right", "F right"])
+  tab.click("Hint")
+  expect report(tab)
+    == "Hint: From here the farm can't be aligned in time. Undo a move, and ask again."
+  tab.click("Undo")
+  expect not report(tab).starts_with("Hint")
+  tab.click("Hint")
+  expect report(tab).ends_with("It's the first of 2 moves that align the farm.")
+}
+
+test "the first farm shows its move unasked, and there's no hint during a cascade" {
+  tab = open("/")
+  expect tab.name_of(css(".beckoning")) == "Crank A right" and tab.is_enabled("Hint")
+  tab.click("Crank A left")
+  expect tab.count(css(".beckoning")) == 0 and tab.is_disabled("Hint")
+}
+
+test "the lesson shows once, on a phone too" {
+  (width, height) = each((1280, 720), (375, 667))
+  tab = open("/?farm=4")
+  tab.resize(width, height)
+  expect tab.screen().split_text("Order matters.").list().size == 2
+}
