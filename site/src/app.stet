@@ -1,24 +1,61 @@
+// The page's frame, its dialogs and its shortcuts.
 import icons { Icon }
+import widgets/shortcuts { Command }
 import ./chart { Chart }
 import ./countdown { Countdown }
+import ./handles
+import ./help { Help }
 import ./panel { Panel }
+import ./play
 import ./stage { Stage }
 
-var shows_chart = false
+type Sheet = chart | help
+type Shortcut = undo | restart | hint | show(Sheet)
+
+const commands: List<Command<Shortcut>> = [
+  Command { id: :undo, label: "Undo", keys: "u" },
+  Command { id: :restart, label: "Restart", keys: "r" },
+  Command { id: :hint, label: "Hint", keys: "h" },
+  Command { id: :show(:chart), label: "Farms", keys: "f" },
+  Command { id: :show(:help), label: "How to play", keys: "?" },
+]
+
+var sheet: Sheet? = none
+var listener = shortcuts.Listener()
+
+fn hear_key(event: KeyEvent) {
+  match @listener.press(event, commands) {
+    some(:undo) => play.undo()
+    some(:restart) => play.restart()
+    some(:hint) => play.ask_for_hint()
+    some(:show(chosen)) => @sheet = chosen
+    none => handles.steer(event)
+  }
+}
 
 view Page() {
-  <main class="dark">
-    <header class="glass">
-      <h1>"Turn Before the Squall"</h1>
-      <nav>
-        <button aria-label="Farms" on.click={@shows_chart = true}>
-          <Icon name={icons.map}/><span>"Farms"</span>
-        </button>
-      </nav>
-    </header>
+  <main class="dark" on.keydown={hear_key(event)}>
+    <Masthead/>
     <Stage/>
     <Countdown/>
     <Panel/>
-    if @shows_chart { <Chart on.close={@shows_chart = false}/> }
+    if @sheet == :chart { <Chart on.close={@sheet = none}/> }
+    if @sheet == :help {
+      <Help on.close={@sheet = none}><shortcuts.Sheet commands={commands}/></Help>
+    }
   </main>
+}
+
+view Masthead() {
+  <header class="glass">
+    <h1>"Turn Before the Squall"</h1>
+    <nav>
+      <button aria-label="Farms" on.click={@sheet = :chart}>
+        <Icon name={icons.map}/><span>"Farms"</span>
+      </button>
+      <button aria-label="How to play" on.click={@sheet = :help}>
+        <Icon name={icons.circle_help}/><span>"How to play"</span>
+      </button>
+    </nav>
+  </header>
 }

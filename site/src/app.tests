@@ -74,3 +74,20 @@ test "on a phone, no card covers a turbine, and a verdict doesn't move the farm"
   crank(tab, ["A right"])
   expect tab.bounding_boxes(css(".pair")) == pairs
 }
+
+test "the shortcuts do what the help says, but not from behind a dialog" {
+  tab = open("/?farm=3")
+  crank(tab, ["J left", "J left"])
+  tab.press("?")
+  expect tab.texts(css("dialog dt")) == ["Undo", "Restart", "Hint", "Farms", "How to play"]
+  tab.press("r")
+  tab.press("escape")
+  expect figures(tab)[1] == "2"
+  tab.press("u")
+  expect figures(tab)[1] == "1"
+  tab.press("r")
+  tab.press("h")
+  expect figures(tab)[1] == "0" and tab.name_of(css(".beckoning")) == "Crank A right"
+  tab.press("f")
+  expect tab.is_visible("The tour")
+}

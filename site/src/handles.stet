@@ -1,5 +1,6 @@
 // The buttons that lie over the canvas. Each turbine has one to its left and one to its right.
 import icons { Icon }
+import ./cursor
 import ./picture/camera { Camera, spot_of }
 import ./play
 import ./rules/compass { Side }
@@ -8,6 +9,27 @@ import ./words
 
 // A turbine's buttons are centered this many units up its tower.
 const middle_height = 0.32
+
+// Only one of the buttons is in the Tab order, and the arrow keys move on from there.
+var last_focused: Crank? = none
+
+live tab_stop: Crank = if @last_focused is some(crank) and play.game.farm.has(crank) {
+  crank
+} else {
+  Crank { turbine: 0, side: :left }
+}
+
+// If nothing is being pointed at, the first arrow key only shows where the cursor is.
+pub fn steer(event: KeyEvent) {
+  if event.alt or event.ctrl or event.meta { return }
+  next = cursor.moved(play.aim else @tab_stop, event.key, play.game.farm.pads()) else return
+  event.prevent_default()
+  target = if play.aim is none { play.beckoning else @tab_stop } else { next }
+  Window.focus(id_of(target))
+  play.aim_at(target)
+}
+
+fn id_of(crank: Crank) -> HtmlName { "crank-{crank.turbine}-{crank.side.name}" }
 
 pub view Handles(camera: Camera) {
   <div class="handles" role="group" aria-label="Turbines">
@@ -40,6 +62,8 @@ view Pair(index: Int, turbine: Turbine, camera: Camera) {
 view Handle(crank: Crank) {
   <button
     class="plain handle {crank.side.name}"
+    id={id_of(crank)}
+    tabindex={if crank == @tab_stop { 0 } else { -1 }}
     aria-label={words.order(crank)}
     aria-disabled={play.status != :playing}
     class.beckoning={play.beckoning == crank}
@@ -47,6 +71,7 @@ view Handle(crank: Crank) {
     on.pointermove={if not event.touch { play.aim_at(crank) }}
     on.pointerleave={if not event.touch { play.look_away(crank) }}
     on.keyup={if event.key == "Tab" { play.aim_at(crank) }}
+    on.focus={@last_focused = crank}
     on.blur={play.look_away(crank)}
     on.click={play.press(crank, event.touch)}
   >

@@ -55,3 +55,31 @@ test "Enter doesn't make one move while the pointer is previewing another" {
   tab.press("enter")
   expect figures(tab)[1] == "1"
 }
+
+test "a farm can be won with the keyboard alone" {
+  tab = open("/?farm=4")
+  tab.press("down")
+  expect report(tab).starts_with("Crank A left:")
+  tab.press("down")
+  expect report(tab) == "Crank B left: B, E, H and I will turn."
+  tab.press("enter")
+  wait(2s)
+  tab.press("up")
+  tab.press("enter")
+  wait(2s)
+  expect figures(tab) == ["10 of 10", "2", "2"]
+  tab.press("enter")
+  expect tab.address() == "/?farm=5"
+}
+
+test "Tab stops once among the turbines, even after going to a smaller farm" {
+  tab = open("/")
+  tab.click("Farms")
+  tab.click("Tempest")
+  tab.focus("Crank R right")
+  tab.back()
+  tab.press_in("How to play", "tab")
+  expect tab.is_focused("Crank A left") and report(tab).starts_with("Crank A left:")
+  tab.press("tab")
+  expect tab.is_focused("Hint") and report(tab) == resting
+}

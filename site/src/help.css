@@ -1,0 +1,57 @@
+.help {
+  width: 38rem;
+}
+
+header {
+  display: flex;
+  align-items: center;
+  justify-content: space-between;
+}
+
+h2 {
+  margin: 0;
+}
+
+.figures {
+  display: grid;
+  grid-template-columns: repeat(3, 1fr);
+  gap: 0.5rem;
+  margin-block: 0.75rem;
+}
+
+figure {
+  margin: 0;
+  padding: 0.5rem 0.25rem;
+  border-radius: var(--radius);
+  background: rgb(140 200 235 / 0.1);
+  text-align: center;
+}
+
+figure svg {
+  width: 100%;
+  max-height: 5.5rem;
+}
+
+line {
+  stroke: var(--rightward);
+  stroke-width: 3.4;
+  stroke-linecap: round;
+}
+
+line.left {
+  stroke: var(--leftward);
+}
+
+circle {
+  fill: #28495a;
+  stroke: #fbf8ef;
+  stroke-width: 0.5;
+}
+
+path {
+  fill: #ff6150;
+}
+
+path.aligned {
+  fill: #3fe0b0;
+}
