@@ -7,6 +7,7 @@ import ./handles
 import ./help { Help }
 import ./panel { Panel }
 import ./play
+import ./sound { MuteButton }
 import ./stage { Stage }
 
 type Sheet = chart | help
@@ -34,7 +35,7 @@ fn hear_key(event: KeyEvent) {
 }
 
 view Page() {
-  <main class="dark" on.keydown={hear_key(event)}>
+  <main class="dark" on.keydown={hear_key(event)} on.click={sound.unlock()}>
     <Masthead/>
     <Stage/>
     <Countdown/>
@@ -56,6 +57,7 @@ view Masthead() {
       <button aria-label="How to play" on.click={@sheet = :help}>
         <Icon name={icons.circle_help}/><span>"How to play"</span>
       </button>
+      <MuteButton/>
     </nav>
   </header>
 }

@@ -91,3 +91,11 @@ test "the shortcuts do what the help says, but not from behind a dialog" {
   tab.press("f")
   expect tab.is_visible("The tour")
 }
+
+test "muting outlasts a reload" {
+  tab = open("/")
+  expect tab.attribute("Mute", "aria-pressed") == "false"
+  tab.click("Mute")
+  tab.reload()
+  expect tab.attribute("Mute", "aria-pressed") == "true"
+}

@@ -78,7 +78,7 @@ test "Tab stops once among the turbines, even after going to a smaller farm" {
   tab.click("Tempest")
   tab.focus("Crank R right")
   tab.back()
-  tab.press_in("How to play", "tab")
+  tab.press_in("Mute", "tab")
   expect tab.is_focused("Crank A left") and report(tab).starts_with("Crank A left:")
   tab.press("tab")
   expect tab.is_focused("Hint") and report(tab) == resting
