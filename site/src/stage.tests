@@ -1,0 +1,114 @@
+// These read the canvas back, pixel by pixel.
+import test_tabs { BrowserTab, css, wait }
+import ./picture/camera { spot_of }
+import ./player { crank, open }
+import ./rules/tour
+
+with test_tabs
+
+const paints = [
+  ("coral", (0xff, 0x61, 0x50)),
+  ("mint", (0x3f, 0xe0, 0xb0)),
+  ("slate", (0x28, 0x49, 0x5a)),
+  ("ink", (0x16, 0x30, 0x3c)),
+  ("paper", (0xfb, 0xf8, 0xef)),
+  ("violet", (0xb9, 0xa4, 0xff)),
+  ("amber", (0xff, 0xd3, 0x5c)),
+]
+
+// With less motion the blades stand still, so they hide the same pixels in every frame.
+fn open_still(address: Str) -> BrowserTab {
+  tab = open(address)
+  tab.set_reduced_motion(true)
+  wait(1s)
+  tab
+}
+
+// The point that's `across` and `down` from a turbine's foot, in the camera's units.
+fn point_near(tab: BrowserTab, stop: Int, turbine: Int, across: F64, down: F64) -> Point {
+  box = tab.bounding_box(css(".field"))
+  layout = tour.stops[stop].puzzle().start.pads()
+  lens = Camera(layout, Frame { left: box.x, top: box.y, width: box.width, height: box.height })
+  foot = spot_of(layout[turbine])
+  lens.project(foot) + Point { x: across, y: down } * lens.scale(foot.row)
+}
+
+fn color_near(tab: BrowserTab, stop: Int, turbine: Int, across: F64, down: F64) -> (Int, Int, Int) {
+  point = point_near(tab, stop, turbine, across, down)
+  color = tab.color_at(css("canvas"), point.x, point.y)
+  (color.r, color.g, color.b)
+}
+
+fn paint_near(tab: BrowserTab, stop: Int, turbine: Int, across: F64, down: F64) -> Str {
+  (r, g, b) = color_near(tab, stop, turbine, across, down)
+  for (name, paint) in paints {
+    if (r - paint.0).abs() + (g - paint.1).abs() + (b - paint.2).abs() < 60 { return name }
+  }
+
+  "other"
+}
+
+// The color of the disc behind each turbine's letter.
+fn badges(tab: BrowserTab, stop: Int) -> List<Str> {
+  List.filled_by(tab.count(css(".pair")), turbine => paint_near(tab, stop, turbine, -0.066, 0.171))
+}
+
+test "a dial's needle points the way that its turbine faces" {
+  tab = open_still("/")
+
+  // F starts one notch right, and G one notch left.
+  expect paint_near(tab, 0, 5, 0.13, -0.08) == "coral"
+    and paint_near(tab, 0, 5, -0.13, -0.08) == "slate"
+  expect paint_near(tab, 0, 6, 0.13, -0.08) == "slate"
+    and paint_near(tab, 0, 6, -0.13, -0.08) == "coral"
+  crank(tab, ["F left", "G left"])
+  tab.hover(css("h1"))
+  wait(250ms)
+  expect paint_near(tab, 0, 5, 0.13, -0.08) == "slate"
+    and paint_near(tab, 0, 5, -0.07, 0.0) == "mint"
+  expect paint_near(tab, 0, 6, -0.13, -0.08) == "slate"
+    and paint_near(tab, 0, 6, -0.19, 0.0) == "coral"
+}
+
+test "the preview marks the turbines that it names, each in the color of its swing" {
+  tab = open_still("/?farm=3")
+  expect badges(tab, 2).all(paint => paint == "paper")
+    and paint_near(tab, 2, 9, -0.09, -0.24) != "amber"
+  tab.hover("Crank A right")
+  wait(250ms)
+
+  // A parts C and D, and C parts F and G. D ends leaning right, and strikes H. Then G's bent wake
+  // and H's straight one meet at J.
+  expect tab.texts(css(".report"))
+    == ["Crank A right: A, C, D, F, G and H will turn. Wakes cancel at J."]
+  expect badges(tab, 2)
+    == ["amber", "paper", "violet", "amber", "paper", "violet", "amber", "amber", "paper", "paper"]
+  expect paint_near(tab, 2, 9, -0.09, -0.24) == "amber"
+    and paint_near(tab, 2, 9, 0.09, -0.24) == "violet"
+}
+
+test "a wake is painted between a turbine and the one that it strikes" {
+  tab = open_still("/")
+  (_, calm_green, calm_blue) = color_near(tab, 0, 3, 0.33, 0.38)
+  expect calm_green > calm_blue + 40
+  tab.hover("Crank A right")
+  wait(250ms)
+
+  // D's straight wake is violet on its left, and amber on its right.
+  (_, green, blue) = color_near(tab, 0, 3, -0.3, 0.38)
+  expect blue > green
+  (red, _, less_blue) = color_near(tab, 0, 3, 0.33, 0.38)
+  expect red > less_blue + 70
+}
+
+test "pointing at a turbine's dial or beside its hub picks that turbine, in the densest farm" {
+  set_time_limit(2m)
+  tab = open("/?farm=12")
+  for turbine, name in ["A", "B", "C", "D", "E", "F", "G", "H", "I", "J"] {
+    for (side, across, down) in [("left", -0.15, 0.0), ("right", 0.15, -0.6)] {
+      point = point_near(tab, 11, turbine, across, down)
+      tab.point_at(css("main"), point.x, point.y)
+      expect tab.texts(css(".report strong")) == ["Crank {name} {side}:"]
+    }
+  }
+}
