@@ -99,3 +99,8 @@ test "muting outlasts a reload" {
   tab.reload()
   expect tab.attribute("Mute", "aria-pressed") == "true"
 }
+
+test "random clicks and keys break nothing" {
+  set_time_limit(3m)
+  open(each("/?farm=3", "/?farm=breeze-7")).run_random_steps(40)
+}

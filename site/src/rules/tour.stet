@@ -77,7 +77,7 @@ pub const stops: List<Stop> = [
   },
   Stop {
     title: "Eye of the Storm",
-    lesson: "Nineteen turbines, and just one way to do it in five moves.",
+    lesson: "Nineteen turbines, and five cranks are enough to align them all.",
     map: "..A.B.C/.D.E.F.G/H.I.J.K.L/.M.N.O.P/..Q.R.S",
     solution: "E< B< A> C> B<",
   },
