@@ -35,7 +35,7 @@ fn hear_key(event: KeyEvent) {
 }
 
 view Page() {
-  <main class="dark" on.keydown={hear_key(event)} on.click={sound.unlock()}>
+  <main class="dark" on.keydown={hear_key(event)}>
     <Masthead/>
     <Stage/>
     <Countdown/>

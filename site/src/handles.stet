@@ -5,6 +5,7 @@ import ./picture/camera { Camera, spot_of }
 import ./play
 import ./rules/compass { Side }
 import ./rules/farm { Crank, Turbine }
+import ./sound
 import ./words
 
 // A turbine's buttons are centered this many units up its tower.
@@ -73,7 +74,10 @@ view Handle(crank: Crank) {
     on.keyup={if event.key == "Tab" { play.aim_at(crank) }}
     on.focus={@last_focused = crank}
     on.blur={play.look_away(crank)}
-    on.click={play.press(crank, event.touch)}
+    on.click={
+      sound.unlock()
+      play.press(crank, event.touch)
+    }
   >
     <span>
       <Icon name={if crank.side == :left { icons.rotate_ccw } else { icons.rotate_cw }}/>
