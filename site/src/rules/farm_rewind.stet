@@ -1,11 +1,28 @@
 // Playing a farm backward, which is how puzzles are made.
 part of farm
 
-// The farm that a crank would turn into this one. A wake depends only on the facing that its
-// turbine ends with, so the whole cascade can be read off the farm that it left behind.
+// The farm that a crank would turn into this one.
 pub fn Farm.before(self, crank: Crank) -> Farm {
   claim result.turbines.size == @turbines.size
   claim result.after(crank) == self
+
+  outcomes = @last_cascade(crank)
+  turbines = outcomes.map(it => it.turbine_before())
+  prove every i, turbine in turbines { turbine.pad == @turbines[i].pad }
+  earlier = Farm { turbines }
+  proof cascade_is_unique(earlier, crank, outcomes, outcomes.size)
+  earlier
+}
+
+// A wake depends only on the facing that its turbine ends with, so a whole cascade can be read off
+// the farm that it left behind.
+fn Farm.last_cascade(self, crank: Crank) -> List<Outcome> {
+  claim result.size == @turbines.size
+  claim every i, outcome in result {
+    outcome.pad == @turbines[i].pad
+      and outcome.facing == @turbines[i].facing
+      and outcome.effect == effect_on(outcome.pad, result[..i], crank)
+  }
 
   var outcomes = List<Outcome>()
   for turbine in @turbines {
@@ -13,9 +30,7 @@ pub fn Farm.before(self, crank: Crank) -> Farm {
     outcomes.push(Outcome { pad: turbine.pad, facing: turbine.facing, effect })
   }
 
-  earlier = Farm { turbines: outcomes.map(it => it.turbine_before()) }
-  proof cascade_is_unique(earlier, crank, outcomes, outcomes.size)
-  earlier
+  outcomes
 }
 
 fn Outcome.turbine_before(self) -> Turbine {
