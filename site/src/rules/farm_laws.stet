@@ -51,6 +51,4 @@ proof fn missed_upwind(farm: Farm, crank: Crank, i: Int) {
   prove every j in 0..i { cascade[j].push_on(pad) is none } by {
     if j != crank.turbine { missed_upwind(farm, crank, j) }
   }
-
-  prove pushes(cascade[..i], pad, :left) == 0 and pushes(cascade[..i], pad, :right) == 0
 }

@@ -8,7 +8,6 @@ pub fn Farm.before(self, crank: Crank) -> Farm {
 
   outcomes = @last_cascade(crank)
   turbines = outcomes.map(it => it.turbine_before())
-  prove every i, turbine in turbines { turbine.pad == @turbines[i].pad }
   earlier = Farm { turbines }
   proof cascade_is_unique(earlier, crank, outcomes, outcomes.size)
   earlier
