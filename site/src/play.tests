@@ -55,3 +55,13 @@ test "the last farm can be won in par, and leads on to a wild one" {
   tab.click("Next farm")
   expect tab.address().starts_with("/?farm=tempest-") and figures(tab)[1..] == ["0", "4"]
 }
+
+test "a preview doesn't follow the player to another farm" {
+  tab = open("/")
+  tab.click("Farms")
+  tab.click("Breeze")
+  tab.press("down")
+  expect tab.count(css(".aimed")) == 1
+  tab.back()
+  expect tab.count(css(".aimed")) == 0
+}

@@ -112,3 +112,33 @@ test "pointing at a turbine's dial or beside its hub picks that turbine, in the 
     }
   }
 }
+
+test "a turbine that won't swing throws no wake in the preview" {
+  tab = open_still("/")
+  tab.hover("Crank G left")
+  wait(250ms)
+  (red, green, blue) = color_near(tab, 0, 3, 0.33, 0.38)
+  expect green > red + 40 and green > blue + 40
+}
+
+test "a turbine's tail points away from the side that it faces" {
+  tab = open_still("/")
+  expect paint_near(tab, 0, 5, -0.17, -0.555) == "coral"
+  expect paint_near(tab, 0, 6, 0.17, -0.555) == "coral"
+}
+
+test "wakes are seen to cancel only once they've met" {
+  tab = open_still("/?farm=3")
+  tab.click("Crank A right")
+  wait(500ms)
+  expect paint_near(tab, 2, 9, 0.09, -0.24) != "violet"
+  wait(750ms)
+  expect paint_near(tab, 2, 9, 0.09, -0.24) == "violet"
+}
+
+test "the squall's cloud spreads over the sky as moves are spent" {
+  tab = open_still("/")
+  expect tab.color_at(css("canvas"), 400.0, 95.0).r > 170
+  crank(tab, ["F right", "F right"])
+  expect tab.color_at(css("canvas"), 400.0, 95.0).r < 110
+}

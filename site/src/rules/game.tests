@@ -1,4 +1,6 @@
+import ./compass { Side }
 import ./sketches { AnyCrank, AnyFarm, facings, sketch }
+import ./tour
 
 const solving = Crank { turbine: 0, side: :right }
 const idle_left = Crank { turbine: 3, side: :left }
@@ -64,4 +66,16 @@ test "the preview names the turbines that then turn" (
   }
 
   expect named == changed
+}
+
+test "one move over par costs one star" {
+  var game = Game(tour.stops[3].puzzle())
+  for _ in 0..3 {
+    turbine =
+      facings(game.farm).find_where(facing => facing != 0) else panic("it's aligned too soon")
+    side = if facings(game.farm)[turbine] < 4 { Side.left } else { Side.right }
+    expect game.crank(Crank { turbine, side })
+  }
+
+  expect game.puzzle.par() == 2 and game.stars() == 2
 }
