@@ -27,6 +27,7 @@ pub live turbines = @replay?.turbines() else @game.farm.turbines
 
 // A game isn't shown as over until its last cascade is.
 pub live status = if @replay is none { @game.status() } else { :playing }
+pub live can_move = @replay is none and @status == :playing
 
 // The crank that the player is pointing at.
 pub var aim: Crank? = none
@@ -44,14 +45,6 @@ pub live beckoning: Crank? = if @hint is some(:next(crank, _)) {
   @game.puzzle.solution[0]
 } else {
   none
-}
-
-pub live can_move = @replay is none and @status == :playing
-
-pub fn ask_for_hint() {
-  if not @can_move { return }
-  @hint = solver.hint(@game.farm, @game.moves_left())
-  @aim = none
 }
 
 pub fn aim_at(crank: Crank) { @aim = crank }
@@ -78,17 +71,23 @@ pub fn press(crank: Crank, is_by_finger: Bool) {
 
 fn save_score(aligned: Place, stars: Stars) { @saved.change(it => it.record(aligned, stars)) }
 
+pub fn ask_for_hint() {
+  if not @can_move { return }
+  @hint = solver.hint(@game.farm, @game.moves_left())
+  @aim = none
+}
+
 pub fn undo() {
   @game.undo()
-  forget_last_move()
+  drop_replay_and_hint()
 }
 
 pub fn restart() {
   @game = Game(@game.puzzle)
-  forget_last_move()
+  drop_replay_and_hint()
 }
 
-fn forget_last_move() {
+fn drop_replay_and_hint() {
   @replay = none
   @hint = none
 }
@@ -111,5 +110,5 @@ task follow_address {
   @place = @addressed
   @game = Game(@place.puzzle())
   @aim = none
-  forget_last_move()
+  drop_replay_and_hint()
 }
