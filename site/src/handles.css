@@ -85,16 +85,12 @@
 
 @media (prefers-reduced-motion: no-preference) {
   .beckoning:not(.aimed) span {
-    animation: beckon 1.3s ease-out infinite;
+    animation: beckon 650ms ease-in-out infinite alternate;
   }
 }
 
 @keyframes beckon {
-  from {
-    box-shadow: 0 0 0 0 white;
-  }
-
   to {
-    box-shadow: 0 0 0 0.3em transparent;
+    transform: scale(1.25);
   }
 }
