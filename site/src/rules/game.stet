@@ -21,10 +21,19 @@ pub fn Game.new(puzzle: Puzzle) -> Game {
   Game { puzzle, cranks: [], farm: puzzle.start }
 }
 
-pub fn Game.moves_left(self) -> Int { @puzzle.moves_allowed() - @cranks.size }
+pub fn Game.moves_left(self) -> Int {
+  claim result >= 0 and @cranks.size + result == @puzzle.solution.size + 2
+
+  @puzzle.moves_allowed() - @cranks.size
+}
 
 // A farm that's aligned by the very last move is in time.
 pub fn Game.status(self) -> Status {
+  claim (result == :aligned) == every turbine in @farm.turbines { turbine.facing == 0 }
+
+  // The squall arrives two moves after par.
+  claim (result == :caught) == (result != :aligned and @cranks.size == @puzzle.solution.size + 2)
+
   if @farm.is_aligned() { return :aligned }
   if @moves_left() == 0 { :caught } else { :playing }
 }
@@ -81,7 +90,10 @@ pub fn Game.undo(edit self) {
 pub fn Game.stars(self) -> Stars? {
   // A farm is scored when everything faces the storm, and only then.
   claim (result is not none) == every turbine in @farm.turbines { turbine.facing == 0 }
-  claim if result is some(stars) { (stars == 3) == (@cranks.size <= @puzzle.par()) }
+  claim if result is some(stars) {
+    over_par = @cranks.size - @puzzle.solution.size
+    (stars == 3) == (over_par <= 0) and (stars == 2) == (over_par == 1)
+  }
 
   if not @farm.is_aligned() { return none }
   3 - max(@cranks.size - @puzzle.par(), 0)
