@@ -19,6 +19,7 @@ pub fn Side.opposite(self) -> Side {
 
 pub fn turned(facing: Facing, side: Side) -> Facing {
   claim notches_between(facing, result) == 1
+  claim if side == :right { result == (facing + 1) % 8 } else { facing == (result + 1) % 8 }
 
   (facing + side.step + notches) % notches
 }
@@ -26,6 +27,7 @@ pub fn turned(facing: Facing, side: Side) -> Facing {
 // The shorter way round the dial.
 pub fn notches_between(a: Facing, b: Facing) -> Int {
   claim (result == 0) == (a == b)
+  claim 0 <= result <= 4 and ((a + result) % 8 == b or (b + result) % 8 == a)
 
   apart = (a - b).abs()
   min(apart, notches - apart)

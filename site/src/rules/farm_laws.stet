@@ -1,6 +1,21 @@
 // What's proved of every cascade.
 part of farm
 
+// Whether a crank leaves a turbine facing another way.
+pub spec fn turns(farm: Farm, crank: Crank, i: Int) -> Bool {
+  0 <= i < farm.turbines.size and farm.after(crank).turbines[i].facing != farm.turbines[i].facing
+}
+
+// Just the turbines that turn throw wakes, and they throw them from their new facings.
+pub proof fn only_swings_throw_wakes(farm: Farm, crank: Crank, i: Int, target: Pad) {
+  require 0 <= i < farm.turbines.size
+
+  spec now = farm.after(crank).turbines[i]
+  spec pushed = farm.cascade(crank)[i].push_on(target)
+  claim if turns(farm, crank, i) { pushed == wake.push(now.pad, now.facing, target) }
+  claim if not turns(farm, crank, i) { pushed is none }
+}
+
 // How many wakes, from anywhere in the farm, push the turbine at `pad` to one side.
 spec fn pushes(cascade: [Outcome], pad: Pad, side: Side) -> Int {
   cascade.count(source => source.push_on(pad) == side)
@@ -20,13 +35,36 @@ pub proof fn wakes_decide_each_swing(farm: Farm, crank: Crank, i: Int) {
   claim if i != crank.turbine and leftward < rightward { now == turned(was.facing, :right) }
   claim if i != crank.turbine and leftward == rightward { now == was.facing }
 
-  // The turbines that come later in the list are no further upwind, so their wakes add nothing.
+  later_wakes_add_nothing(farm, crank, i)
+}
+
+// Whether a turbine is struck, and by as many wakes from its left as from its right.
+pub spec fn wakes_cancel_at(farm: Farm, crank: Crank, i: Int) -> Bool {
+  if not 0 <= i < farm.turbines.size or i == crank.turbine { return false }
+  (cascade, pad) = (farm.cascade(crank), farm.turbines[i].pad)
+  pushes(cascade, pad, :left) == pushes(cascade, pad, :right) and pushes(cascade, pad, :left) > 0
+}
+
+pub proof fn held_where_wakes_cancel(farm: Farm, crank: Crank, i: Int) {
+  require 0 <= i < farm.turbines.size
+
+  claim (farm.cascade(crank)[i].effect == :held) == wakes_cancel_at(farm, crank, i)
+
+  later_wakes_add_nothing(farm, crank, i)
+}
+
+// The turbines that come later in the list are no further upwind, so their wakes miss this one.
+proof fn later_wakes_add_nothing(farm: Farm, crank: Crank, i: Int) {
+  require 0 <= i < farm.turbines.size
+
   spec cascade = farm.cascade(crank)
-  prove every j in i..cascade.size { cascade[j].push_on(was.pad) is none }
-  prove pushes(cascade[i..], was.pad, :left) == 0 and pushes(cascade[i..], was.pad, :right) == 0
+  spec pad = farm.turbines[i].pad
+  claim pushes(cascade, pad, :left) == pushes(cascade[..i], pad, :left)
+  claim pushes(cascade, pad, :right) == pushes(cascade[..i], pad, :right)
+
+  prove every j in i..cascade.size { cascade[j].push_on(pad) is none }
+  prove pushes(cascade[i..], pad, :left) == 0 and pushes(cascade[i..], pad, :right) == 0
   prove cascade == cascade[..i] + cascade[i..]
-  prove leftward == pushes(cascade[..i], was.pad, :left)
-  prove rightward == pushes(cascade[..i], was.pad, :right)
 }
 
 // A crank never disturbs a turbine that's beside it or upwind of it.

@@ -1,5 +1,5 @@
 // One attempt at a puzzle.
-import ./farm { Crank, Farm, played }
+import ./farm { Crank, Farm, played, turns, wakes_cancel_at }
 import ./puzzle { Puzzle }
 
 pub type Status = playing | aligned | caught
@@ -41,16 +41,25 @@ pub fn Game.status(self) -> Status {
 // The turbines that a crank would turn, and those at which its wakes would cancel.
 pub data Preview { turning: List<Int>, held: List<Int> }
 
-spec fn turns(farm: Farm, crank: Crank, i: Int) -> Bool {
-  0 <= i < farm.turbines.size and farm.after(crank).turbines[i].facing != farm.turbines[i].facing
+spec fn is_ascending(turbines: [Int]) -> Bool {
+  every i in 1..turbines.size { turbines[i - 1] < turbines[i] }
 }
 
 pub fn Game.preview(self, crank: Crank) -> Preview {
   claim every i: Int { result.turning.has(i) == turns(@farm, crank, i) }
+  claim every i: Int { result.held.has(i) == wakes_cancel_at(@farm, crank, i) }
+
+  // No turbine is named twice, and they're named from upwind to downwind.
+  claim is_ascending(result.turning) and is_ascending(result.held)
 
   var turning = List<Int>(), held = List<Int>()
   for i, outcome in @farm.cascade(crank) {
     invariant every j: Int { turning.has(j) == (j < i and turns(@farm, crank, j)) }
+    invariant every j: Int { held.has(j) == (j < i and wakes_cancel_at(@farm, crank, j)) }
+    invariant is_ascending(turning) and is_ascending(held)
+    invariant turning.all(j => j < i) and held.all(j => j < i)
+
+    proof farm.held_where_wakes_cancel(@farm, crank, i)
 
     if outcome.effect.swing() is not none { turning.push(i) }
     if outcome.effect == :held { held.push(i) }

@@ -23,6 +23,11 @@ test "the preview lists what turns, and where wakes cancel" {
   expect diamond().preview(idle_left) == Preview { turning: [3], held: [] }
 }
 
+test "the preview lists every place where wakes cancel" {
+  preview = Game(tour.stops[3].puzzle()).preview(Crank { turbine: 0, side: :left })
+  expect preview.held == [4, 8]
+}
+
 test "a farm that's aligned in par gets three stars, and takes no more moves" {
   expect diamond().stars() is none
   var game = diamond_after([solving])

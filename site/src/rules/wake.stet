@@ -30,6 +30,13 @@ pub fn lane(facing: Facing) -> [Offset; 2] {
   [Offset { rows: 1, columns }, Offset { rows: 2, columns: 2 * columns }]
 }
 
+// The lanes again, worked out another way, so that a slip in `drift` or `lane` can't go unseen.
+spec fn is_in_lane(facing: Facing, rows: Int, columns: Int) -> Bool {
+  if facing % 4 == 0 { return rows == 1 and columns.abs() == 1 }
+  reach = if facing % 4 == 2 { 3 * rows } else { rows }
+  1 <= rows <= 2 and columns == if facing < 4 { reach } else { -reach }
+}
+
 // The way that a wake thrown from `source` pushes a turbine at `target`, or none if it misses.
 pub fn push(source: Pad, facing: Facing, target: Pad) -> Side? {
   // Wakes only travel downwind.
@@ -41,6 +48,9 @@ pub fn push(source: Pad, facing: Facing, target: Pad) -> Side? {
 
   // A wake leans to the side that its turbine faces.
   claim if result is not none and side_faced(facing) is not none { result == side_faced(facing) }
+
+  claim (result is not none)
+    == is_in_lane(facing, target.row - source.row, target.column - source.column)
 
   offset = Offset { rows: target.row - source.row, columns: target.column - source.column }
   [first, second] = lane(facing)
