@@ -3,6 +3,7 @@ import ./compass { Facing, Side, notches_between, stormward, turned }
 import ./wake { Pad }
 
 part farm_laws
+part farm_plans
 part farm_rewind
 
 pub data Turbine { pad: Pad, facing: Facing }
@@ -96,6 +97,8 @@ pub fn Farm.after(self, crank: Crank) -> Farm {
 
 // The farm once each of these cranks has been played in turn.
 pub spec fn played(farm: Farm, cranks: [Crank]) -> Farm {
+  claim result.turbines.size == farm.turbines.size
+
   last = cranks.last() else return farm
   played(farm, cranks[..cranks.size - 1]).after(last)
 }

@@ -3,10 +3,12 @@
 // Nothing that happens downwind affects a turbine. So the search goes down the farm one turbine at
 // a time, and slots that turbine's cranks into the plan, which can't spoil the ones before it.
 import ./compass { Side, notches_between, stormward, turned }
-import ./farm { Crank, Farm }
+import ./farm { Crank, Farm, aligns, differ_by, played }
 
 // Returns none if it takes more than `most_moves`.
 pub fn shortest_plan(farm: Farm, most_moves: Int) -> List<Crank>? {
+  claim if result is some(plan) { aligns(farm, plan) and plan.size <= most_moves }
+
   blank = Draft { plan: [], ending: farm }
   for budget in 0..=most_moves {
     if finish(farm, blank, budget) is some(plan) { return plan }
@@ -19,7 +21,19 @@ pub fn shortest_plan(farm: Farm, most_moves: Int) -> List<Crank>? {
 // that turbine goes no earlier than `first_slot`, so that no plan is tried twice.
 data Draft { plan: List<Crank>, ending: Farm, turbine: Int = 0, first_slot: Int = 0 }
 
+spec fn is_draft(start: Farm, draft: Draft) -> Bool {
+  draft.ending == played(start, draft.plan)
+    and 0 <= draft.turbine <= start.turbines.size
+    and 0 <= draft.first_slot <= draft.plan.size
+    and (every crank in draft.plan { start.has(crank) })
+    and every i in 0..draft.turbine { draft.ending.turbines[i].facing == stormward }
+}
+
 fn finish(start: Farm, draft: Draft, budget: Int) -> List<Crank>? {
+  proved require is_draft(start, draft) and draft.plan.size <= budget
+  claim if result is some(plan) { aligns(start, plan) and plan.size <= budget }
+  decreases (start.turbines.size - draft.turbine, budget - draft.plan.size)
+
   turbine = draft.ending.turbines.get(draft.turbine) else return draft.plan
   if turbine.facing == stormward {
     next = Draft { ..draft, turbine: draft.turbine + 1, first_slot: 0 }
@@ -39,8 +53,17 @@ fn finish(start: Farm, draft: Draft, budget: Int) -> List<Crank>? {
 }
 
 fn Draft.with_crank(self, start: Farm, side: Side, slot: Int) -> Draft {
+  proved require is_draft(start, self) and @turbine < start.turbines.size
+  proved require 0 <= slot <= @plan.size
+  claim is_draft(start, result) and result.turbine == @turbine and result.first_slot == slot + 1
+  claim result.plan == @plan[..slot] + [Crank { turbine: @turbine, side }] + @plan[slot..]
+  claim differ_by(@ending, result.ending, Crank { turbine: @turbine, side })
+
+  crank = Crank { turbine: @turbine, side }
   var plan = @plan
-  plan.insert(slot, Crank { turbine: @turbine, side })
+  plan.insert(slot, crank)
+  proof farm.slotting_in(start, @plan[..slot], crank, @plan[slot..])
+  prove @plan == @plan[..slot] + @plan[slot..] and plan == @plan[..slot] + [crank] + @plan[slot..]
   Draft { ending: start.after_all(plan), plan, turbine: @turbine, first_slot: slot + 1 }
 }
 
