@@ -7,6 +7,11 @@ pub spec fn aligns(farm: Farm, plan: [Crank]) -> Bool {
   (every crank in plan { farm.has(crank) }) and played(farm, plan).is_aligned()
 }
 
+// Whether some plan of at most this many moves aligns the farm.
+pub spec fn can_align(farm: Farm, moves: Int) -> Bool {
+  any plan: List<Crank> { plan.size <= moves and aligns(farm, plan) }
+}
+
 // Two states of one farm, in which the first `count` turbines face the same ways.
 pub spec fn agree_before(a: Farm, b: Farm, count: Int) -> Bool {
   a.turbines.size == b.turbines.size and every i, turbine in a.turbines {
@@ -78,4 +83,36 @@ proof fn agreement_lasts(a: Farm, b: Farm, crank: Crank, count: Int) {
   decreases count
 
   if count > 0 { agreement_lasts(a, b, crank, count - 1) }
+}
+
+// The plan's cranks of the first `count` turbines.
+pub spec fn cranks_before(plan: [Crank], count: Int) -> [Crank] {
+  plan.filter(crank => crank.turbine < count)
+}
+
+// Leaving out the cranks of later turbines changes nothing for the earlier ones.
+pub proof fn leaving_out(farm: Farm, plan: [Crank], count: Int) {
+  require (every crank in plan { farm.has(crank) }) and 0 <= count <= farm.turbines.size
+
+  claim agree_before(played(farm, cranks_before(plan, count)), played(farm, plan), count)
+  decreases plan.size
+
+  if plan.last() is some(last) {
+    spec earlier = plan[..plan.size - 1]
+    leaving_out(farm, earlier, count)
+    prove plan == earlier + [last]
+    if last.turbine < count {
+      prove cranks_before(plan, count) == cranks_before(earlier, count) + [last]
+      played_on(farm, cranks_before(earlier, count), last)
+      agreement_lasts(
+        played(farm, cranks_before(earlier, count)),
+        played(farm, earlier),
+        last,
+        count,
+      )
+    } else {
+      prove cranks_before(plan, count) == cranks_before(earlier, count)
+      earlier_turbines_stay(played(farm, earlier), last)
+    }
+  }
 }

@@ -3,15 +3,23 @@
 // Nothing that happens downwind affects a turbine. So the search goes down the farm one turbine at
 // a time, and slots that turbine's cranks into the plan, which can't spoil the ones before it.
 import ./compass { Side, notches_between, stormward, turned }
-import ./farm { Crank, Farm, aligns, differ_by, played }
+import ./farm { Crank, Farm, aligns, can_align, cranks_before, differ_by, played }
+
+part solver_proof
 
 // Returns none if it takes more than `most_moves`.
 pub fn shortest_plan(farm: Farm, most_moves: Int) -> List<Crank>? {
   claim if result is some(plan) { aligns(farm, plan) and plan.size <= most_moves }
+  claim if result is some(plan) { not can_align(farm, plan.size - 1) }
+  claim (result is none) == not can_align(farm, most_moves)
+  claim terminates
 
   blank = Draft { plan: [], ending: farm }
   for budget in 0..=most_moves {
+    invariant not can_align(farm, budget - 1)
+
     if finish(farm, blank, budget) is some(plan) { return plan }
+    proof no_plan_fits(farm, budget)
   }
 
   none
@@ -32,6 +40,10 @@ spec fn is_draft(start: Farm, draft: Draft) -> Bool {
 fn finish(start: Farm, draft: Draft, budget: Int) -> List<Crank>? {
   proved require is_draft(start, draft) and draft.plan.size <= budget
   claim if result is some(plan) { aligns(start, plan) and plan.size <= budget }
+  claim if result is none {
+    is_dead_end(start, draft.plan, draft.turbine, draft.first_slot, budget)
+  }
+
   decreases (start.turbines.size - draft.turbine, budget - draft.plan.size)
 
   turbine = draft.ending.turbines.get(draft.turbine) else return draft.plan
@@ -41,14 +53,21 @@ fn finish(start: Farm, draft: Draft, budget: Int) -> List<Crank>? {
   }
 
   // Even a turbine that's aligned may be worth cranking away and back, for the sake of its wakes.
-  for side in Side.all {
+  for tried, side in Side.all {
+    invariant every done in Side.all[..tried] { is_dead_side(start, draft, done, budget) }
+
     still_needed = notches_between(turned(turbine.facing, side), stormward)
     if draft.plan.size + 1 + still_needed > budget { continue }
     for slot in reverse draft.first_slot..=draft.plan.size {
+      invariant every done in slot + 1..=draft.plan.size {
+        is_dead_slot(start, draft, side, done, budget)
+      }
+
       if finish(start, draft.with_crank(start, side, slot), budget) is some(plan) { return plan }
     }
   }
 
+  proof exhausted_is_dead_end(start, draft, budget)
   none
 }
 

@@ -2,11 +2,11 @@ import ./puzzle { Puzzle }
 import ./sketches { AnyCrank, AnyFarm, sketch }
 
 // Tries every list of cranks.
-fn can_align(farm: Farm, moves: Int) -> Bool {
+fn has_plan(farm: Farm, moves: Int) -> Bool {
   if farm.is_aligned() { return true }
   if moves == 0 { return false }
   for turbine in 0..farm.turbines.size {
-    if Side.all.any(side => can_align(farm.after(Crank { turbine, side }), moves - 1)) {
+    if Side.all.any(side => has_plan(farm.after(Crank { turbine, side }), moves - 1)) {
       return true
     }
   }
@@ -47,5 +47,5 @@ test "the plan aligns the farm, and no shorter one does" (
   start = Puzzle.solved_by(pads, solution.map(it => it.in_farm(farm))).start
   plan = shortest_plan(start, 3) else panic("the solver missed a solution")
   expect start.after_all(plan).is_aligned()
-  expect plan.is_empty() or not can_align(start, plan.size - 1)
+  expect plan.is_empty() or not has_plan(start, plan.size - 1)
 }
