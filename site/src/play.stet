@@ -73,7 +73,7 @@ fn save_score(aligned: Place, stars: Stars) { @saved.change(it => it.record(alig
 
 pub fn ask_for_hint() {
   if not @can_move { return }
-  @hint = solver.hint(@game.farm, @game.moves_left())
+  @hint = solver.hint(@game)
   @aim = none
 }
 

@@ -12,6 +12,25 @@ pub spec fn can_align(farm: Farm, moves: Int) -> Bool {
   any plan: List<Crank> { plan.size <= moves and aligns(farm, plan) }
 }
 
+// Once a plan's first crank has been made, the rest of it aligns the farm that's left.
+pub proof fn rest_aligns(farm: Farm, plan: List<Crank>) {
+  require aligns(farm, plan) and not farm.is_aligned()
+
+  claim plan.size > 0 and can_align(farm.after(plan[0]), plan.size - 1)
+
+  played_from_the_second(farm, plan)
+  prove aligns(farm.after(plan[0]), plan[1..])
+}
+
+proof fn played_from_the_second(farm: Farm, plan: [Crank]) {
+  require plan.size > 0
+
+  claim played(farm, plan) == played(farm.after(plan[0]), plan[1..])
+  decreases plan.size
+
+  if plan.size > 1 { played_from_the_second(farm, plan[..plan.size - 1]) }
+}
+
 // Two states of one farm, in which the first `count` turbines face the same ways.
 pub spec fn agree_before(a: Farm, b: Farm, count: Int) -> Bool {
   a.turbines.size == b.turbines.size and every i, turbine in a.turbines {

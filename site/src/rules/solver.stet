@@ -4,6 +4,7 @@
 // a time, and slots that turbine's cranks into the plan, which can't spoil the ones before it.
 import ./compass { Side, notches_between, stormward, turned }
 import ./farm { Crank, Farm, aligns, can_align, cranks_before, differ_by, played }
+import ./game { Game }
 
 part solver_proof
 
@@ -44,6 +45,7 @@ fn finish(start: Farm, draft: Draft, budget: Int) -> List<Crank>? {
     is_dead_end(start, draft.plan, draft.turbine, draft.first_slot, budget)
   }
 
+  claim terminates
   decreases (start.turbines.size - draft.turbine, budget - draft.plan.size)
 
   turbine = draft.ending.turbines.get(draft.turbine) else return draft.plan
@@ -90,10 +92,27 @@ fn Draft.with_crank(self, start: Farm, side: Side, slot: Int) -> Draft {
 // time.
 pub type Hint = next(crank: Crank, moves: Int) | too_late
 
-pub fn hint(farm: Farm, moves_left: Int) -> Hint {
-  require not farm.is_aligned()
+pub spec fn is_true_of(hint: Hint, game: Game) -> Bool {
+  match hint {
+    :too_late => not can_align(game.farm, game.moves_left())
+    :next(crank, moves) => game.farm.has(crank)
+      and 1 <= moves <= game.moves_left()
+      and can_align(game.farm.after(crank), moves - 1)
+      and not can_align(game.farm, moves - 1)
+  }
+}
 
-  plan = shortest_plan(farm, moves_left) else return :too_late
+pub fn hint(game: Game) -> Hint {
+  require game.status() == :playing
+  claim is_true_of(result, game)
+
+  // Nobody is told to give up on a farm that can still be aligned in time, or led on in one that
+  // can't.
+  claim (result == :too_late) == not can_align(game.farm, game.moves_left())
+  claim never panics except ["deep recursion"]
+
+  plan = shortest_plan(game.farm, game.moves_left()) else return :too_late
+  proof farm.rest_aligns(game.farm, plan)
   :next(plan[0], plan.size)
 }
 

@@ -1,5 +1,6 @@
 import ./puzzle { Puzzle }
 import ./sketches { AnyCrank, AnyFarm, sketch }
+import ./tour
 
 // Tries every list of cranks.
 fn has_plan(farm: Farm, moves: Int) -> Bool {
@@ -48,4 +49,20 @@ test "the plan aligns the farm, and no shorter one does" (
   plan = shortest_plan(start, 3) else panic("the solver missed a solution")
   expect start.after_all(plan).is_aligned()
   expect plan.is_empty() or not has_plan(start, plan.size - 1)
+}
+
+fn last_farm_after(crank: Crank) -> Game {
+  var game = Game(tour.stops[11].puzzle())
+  expect game.crank(crank)
+  game
+}
+
+test "the hints win a farm that needs all six of its remaining moves" {
+  var game = last_farm_after(Crank { turbine: 12, side: :left })
+  for moves_left in reverse 1..=6 {
+    :next(crank, moves) = hint(game) else panic("it isn't too late")
+    expect moves == moves_left and game.crank(crank)
+  }
+
+  expect game.stars() == 1
 }
