@@ -1,6 +1,6 @@
 // Which farm is being played, and how an address names it.
 import ./puzzle { Puzzle }
-import ./tour { stops }
+import ./tour
 import ./wild { Force, Seed }
 
 pub type StopIndex = Int where 0 <= it < tour.stop_count
@@ -8,8 +8,10 @@ pub type StopIndex = Int where 0 <= it < tour.stop_count
 pub type Place = stop(StopIndex) | wild(Force, Seed)
 
 pub fn Place.puzzle(self) -> Puzzle {
+  claim result.has_true_par()
+
   match self {
-    :stop(index) => stops[index].puzzle()
+    :stop(index) => tour.puzzle_at(index)
     :wild(force, seed) => wild.generate(force, seed)
   }
 }

@@ -1,6 +1,6 @@
 // A farm to align, and the number of moves before its squall arrives.
 import ./compass { stormward }
-import ./farm { Crank, Farm, Turbine, played }
+import ./farm { Crank, Farm, Turbine, can_align, played }
 import ./wake { Pad }
 
 // The squall waits this many moves longer than the puzzle's own solution takes.
@@ -15,12 +15,18 @@ pub type Puzzle { pub readonly start: Farm, pub readonly solution: List<Crank> }
 // one.
 pub fn Puzzle.solved_by(pads: [Pad], solution: [Crank]) -> Puzzle {
   require solution.all(crank => 0 <= crank.turbine < pads.size)
+  claim result.solution == solution and result.start.turbines.size == pads.size
 
   aligned = Farm(pads.map(pad => Turbine { pad, facing: stormward }))
   Puzzle { start: aligned.before_all(solution), solution }
 }
 
 pub fn Puzzle.par(self) -> Int { @solution.size }
+
+// Par can be made, and it can't be done in fewer.
+pub spec fn Puzzle.has_true_par(self) -> Bool {
+  can_align(@start, @solution.size) and not can_align(@start, @solution.size - 1)
+}
 
 pub fn Puzzle.moves_allowed(self) -> Int {
   // The squall never arrives before the solution can be played.

@@ -5,6 +5,7 @@
 import ./compass { Side, notches_between, stormward, turned }
 import ./farm { Crank, Farm, aligns, can_align, cranks_before, differ_by, played }
 import ./game { Game }
+import ./puzzle { Puzzle }
 
 part solver_proof
 
@@ -86,6 +87,14 @@ fn Draft.with_crank(self, start: Farm, side: Side, slot: Int) -> Draft {
   proof farm.slotting_in(start, @plan[..slot], crank, @plan[slot..])
   prove @plan == @plan[..slot] + @plan[slot..] and plan == @plan[..slot] + [crank] + @plan[slot..]
   Draft { ending: start.after_all(plan), plan, turbine: @turbine, first_slot: slot + 1 }
+}
+
+// A puzzle is made from a solution, but there may be a shorter one.
+pub fn has_shortcut(puzzle: Puzzle) -> Bool {
+  claim result == not puzzle.has_true_par()
+
+  prove aligns(puzzle.start, puzzle.solution)
+  shortest_plan(puzzle.start, puzzle.par() - 1) is not none
 }
 
 // The next crank of the shortest plan and that plan's length, or else the news that there's no

@@ -1,4 +1,3 @@
-import ./puzzle { Puzzle }
 import ./sketches { AnyCrank, AnyFarm, sketch }
 import ./tour
 
@@ -65,4 +64,11 @@ test "the hints win a farm that needs all six of its remaining moves" {
   }
 
   expect game.stars() == 1
+}
+
+test "a solution that wastes moves has a shortcut" {
+  pads = sketch(".0.\n0.0").pads()
+  (left, right) = (Crank { turbine: 1, side: :left }, Crank { turbine: 1, side: :right })
+  expect has_shortcut(Puzzle.solved_by(pads, [left, right, left]))
+  expect not has_shortcut(Puzzle.solved_by(pads, [left, left, left]))
 }

@@ -2,6 +2,7 @@
 import ./compass { Side }
 import ./farm { Crank }
 import ./puzzle { Puzzle }
+import ./solver { has_shortcut }
 import ./wake { Pad }
 
 // A map has a letter for each turbine, and a slash between its rows. A solution lists its cranks,
@@ -87,6 +88,24 @@ pub const stop_count: Int = stops.size
 
 pub fn Stop.puzzle(self) -> Puzzle {
   Puzzle.solved_by(read_map(@map), @solution.words().list().map(read_crank))
+}
+
+type Vetted { puzzle: Puzzle }
+  claim @puzzle.has_true_par()
+
+// This is worked out by the build, which stops if a farm can be aligned in less than its par.
+const vetted: List<Vetted> = stops.map(vet)
+
+fn vet(stop: Stop) -> Vetted {
+  puzzle = stop.puzzle()
+  if has_shortcut(puzzle) { panic("{stop.title} can be aligned in less than its par") }
+  Vetted { puzzle }
+}
+
+pub fn puzzle_at(index: Int) -> Puzzle {
+  claim result.has_true_par()
+
+  vetted[index].puzzle
 }
 
 fn read_map(map: Str) -> List<Pad> {

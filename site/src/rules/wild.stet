@@ -3,7 +3,7 @@ import random { Rng }
 import ./compass { Side, notches_between, stormward }
 import ./farm { Crank }
 import ./puzzle { Puzzle }
-import ./solver { obvious_moves, shortest_plan }
+import ./solver { has_shortcut, obvious_moves }
 import ./wake { Pad }
 
 pub table Force | title: Str | rows: Int | columns: Int | turbines: Size | par: Int {
@@ -19,15 +19,19 @@ const fewest_tries = 60
 
 // Draws puzzles at random, and keeps the liveliest one that has no shortcut.
 pub fn generate(force: Force, seed: Seed) -> Puzzle {
+  claim result.has_true_par() and result.par() == force.par
+
   var rng = random.stream(seed, Int(force))
   pads = draw_pads(force, edit rng)
   var best: Puzzle? = none, best_appeal = -1, tries = 0
   loop {
+    invariant if best is some(puzzle) { puzzle.has_true_par() and puzzle.par() == force.par }
+
     if tries >= fewest_tries and best is some(puzzle) { return puzzle }
     tries += 1
     candidate = Puzzle.solved_by(pads, draw_cranks(force, edit rng))
     score = appeal(candidate)
-    if score > best_appeal and shortest_plan(candidate.start, force.par - 1) is none {
+    if score > best_appeal and not has_shortcut(candidate) {
       (best, best_appeal) = (some(candidate), score)
     }
   }

@@ -1,4 +1,5 @@
 import ./sketches { facings }
+import ./solver { shortest_plan }
 
 test "a wild farm has its size, and par is the fewest moves that align it" (
   force: Force,
