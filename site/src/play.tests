@@ -1,5 +1,6 @@
 import test_tabs { BrowserTab, css, wait }
 import ./player { countdown, crank, facings, figures, open }
+import ./words
 
 with test_tabs
 
@@ -37,6 +38,15 @@ test "going back during a cascade leaves none of it on the other farm" {
 test "an address opens its wild farm" {
   tab = open("/?farm=breeze-7")
   expect heading(tab) == ["Wild farm", "Breeze 7"] and figures(tab) == ["4 of 10", "0", "2"]
+}
+
+// The browser makes its farms in JavaScript, and the tests of the rules run as native code.
+test "a wild farm is the same in the browser as in the tests of the rules" {
+  code = each("breeze-0", "gale-4821", "tempest-99999")
+  named = Place.from_code(code) else panic("{code} names no farm")
+  start = named.puzzle().start.turbines
+  expected = List.filled_by(start.size, i => words.facing(i, start[i].facing))
+  expect facings(open("/?farm={code}")) == expected
 }
 
 test "a bad address or a damaged logbook still gives a game" {

@@ -24,6 +24,9 @@ pub fn Place.code(self) -> Text {
   }
 }
 
+// The address that's given for a farm opens that farm, so no two farms have the same one.
+pub proof fn code_reads_back(place: Place) { claim Place.from_code(place.code()) == place }
+
 pub fn Place.from_code(code: Str) -> Place? {
   (first, second) = code.cut('-')
   if second is some(seed) {

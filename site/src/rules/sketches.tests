@@ -16,6 +16,18 @@ pub fn sketch(picture: Str) -> Farm {
   Farm(turbines)
 }
 
+// The farm as `sketch` reads it, but with a slash between its rows.
+pub fn drawn(farm: Farm) -> Text {
+  var rows = List<Text>()
+  for turbine in farm.turbines {
+    while rows.size <= turbine.pad.row { rows.push("") }
+    edit line = rows[turbine.pad.row]
+    line.add("{".".repeat(turbine.pad.column - line.size)}{turbine.facing}")
+  }
+
+  rows.join("/")
+}
+
 pub fn facings(farm: Farm) -> List<Int> { farm.turbines.map(turbine => Int(turbine.facing)) }
 
 // A generated farm is small and crowded, so that its wakes often meet.
