@@ -2,11 +2,11 @@
 import router
 import storage
 import ./rules/farm { Crank }
-import ./rules/game { Game, Stars }
+import ./rules/game { Stars }
 import ./rules/logbook { Logbook }
 import ./rules/place { Place }
 import ./rules/replay { Replay }
-import ./rules/solver { Hint }
+import ./rules/visit { Visit }
 import ./rules/wild { Seed }
 
 live saved = storage.slot("logbook", Logbook {})
@@ -17,8 +17,10 @@ pub live logbook = @saved.value
 var home = @logbook.resume_at()
 live addressed = Place.from_code(router.query("farm") else "") else @home
 
-pub var place = @addressed
-pub var game = Game(@place.puzzle())
+var visit = Visit(@addressed)
+pub live place = @visit.place
+pub live game = @visit.game
+pub live hint = @visit.hint
 
 // The game takes a move at once, and this shows it happening.
 pub var replay: Replay? = none
@@ -34,9 +36,6 @@ pub var aim: Crank? = none
 
 // The crank whose effects are being shown before it's made.
 pub live previewed = if @can_move { @aim } else { none }
-
-// A hint lasts until the farm changes.
-pub var hint: Hint? = none
 
 // The button that asks to be pressed. A newcomer gets one without asking.
 pub live beckoning: Crank? = if @hint is some(:next(crank, _)) {
@@ -62,9 +61,8 @@ pub fn press(crank: Crank, is_by_finger: Bool) {
   }
 
   before = @game.farm
-  if not @game.crank(crank) { return }
+  if not @visit.crank(crank) { return }
   @replay = Replay(before, crank)
-  @hint = none
   if is_by_finger { @aim = none }
   if @game.stars() is some(stars) { save_score(@place, stars) }
 }
@@ -73,23 +71,18 @@ fn save_score(aligned: Place, stars: Stars) { @saved.change(it => it.record(alig
 
 pub fn ask_for_hint() {
   if not @can_move { return }
-  @hint = solver.hint(@game)
+  @visit.ask_for_hint()
   @aim = none
 }
 
 pub fn undo() {
-  @game.undo()
-  drop_replay_and_hint()
+  @visit.undo()
+  @replay = none
 }
 
 pub fn restart() {
-  @game = Game(@game.puzzle)
-  drop_replay_and_hint()
-}
-
-fn drop_replay_and_hint() {
+  @visit.restart()
   @replay = none
-  @hint = none
 }
 
 pub fn advance(seconds: F64) {
@@ -107,8 +100,7 @@ task follow_address {
   restart on @addressed
 
   if @addressed == @place { return }
-  @place = @addressed
-  @game = Game(@place.puzzle())
+  @visit = Visit(@addressed)
   @aim = none
-  drop_replay_and_hint()
+  @replay = none
 }

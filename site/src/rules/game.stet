@@ -12,6 +12,7 @@ pub type Game {
   pub readonly farm: Farm,
 }
   claim @farm == played(@puzzle.start, @cranks)
+  claim every crank in @cranks { @puzzle.start.has(crank) }
   // Nobody moves after the squall has arrived.
   claim @cranks.size <= @puzzle.moves_allowed()
 
@@ -93,6 +94,13 @@ pub fn Game.undo(edit self) {
 
   _ = @cranks.pop()
   @farm = @puzzle.start.after_all(@cranks)
+}
+
+pub fn Game.restart(edit self) {
+  claim @puzzle == old @puzzle and @cranks.is_empty()
+
+  @cranks.clear()
+  @farm = @puzzle.start
 }
 
 // Three stars for par, and one fewer for each move over it.
