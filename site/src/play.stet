@@ -2,14 +2,13 @@
 import router
 import storage
 import ./rules/farm { Crank }
-import ./rules/game { Stars }
 import ./rules/logbook { Logbook }
 import ./rules/place { Place }
 import ./rules/replay { Replay }
 import ./rules/visit { Visit }
 import ./rules/wild { Seed }
 
-live saved = storage.slot("logbook", Logbook {})
+live saved = storage.slot("logbook", Logbook())
 pub live logbook = @saved.value
 
 // The address names the farm, so it can be shared and Back works. An address that names none gets
@@ -64,10 +63,10 @@ pub fn press(crank: Crank, is_by_finger: Bool) {
   if not @visit.crank(crank) { return }
   @replay = Replay(before, crank)
   if is_by_finger { @aim = none }
-  if @game.stars() is some(stars) { save_score(@place, stars) }
+  if @game.stars() is not none { save_score(@visit) }
 }
 
-fn save_score(aligned: Place, stars: Stars) { @saved.change(it => it.record(aligned, stars)) }
+fn save_score(won: Visit) { @saved.change(it => it.record(won)) }
 
 pub fn ask_for_hint() {
   if not @can_move { return }

@@ -3,19 +3,46 @@ import json { Json }
 import ./game { Stars }
 import ./place { Place, StopIndex }
 import ./tour
+import ./visit { Visit }
 
 // The scores are filed under the farms' codes.
-pub data Logbook { best: Map<Text, Stars> = Map() }
+pub type Logbook { best: Map<Text, Stars> = Map() }
+  // No star is ever lost.
+  claim every method {
+    every code, earned in old @best { @best.get(code) is some(now) and now >= earned }
+  }
+
 pub Logbook is Json
+
+pub fn Logbook.new() -> Logbook {
+  claim every place: Place { result.stars(place) == 0 }
+
+  Logbook {}
+}
 
 // A farm that hasn't been aligned has no stars.
 pub fn Logbook.stars(self, place: Place) -> Int { @best.get(place.code()) else 0 }
 
-pub fn Logbook.record(edit self, place: Place, stars: Stars) {
-  // No star is ever lost.
-  claim every code, earned in old @best { @best.get(code) is some(now) and now >= earned }
+// The visit's farm has the better of its old score and the game's, if it's on the tour. Every other
+// farm's score is as it was.
+pub spec fn is_recorded(was: Logbook, now: Logbook, visit: Visit) -> Bool {
+  every place: Place {
+    earned = if place == visit.place and place is :stop(_) { visit.game.stars() else 0 } else { 0 }
+    now.stars(place) == max(was.stars(place), earned)
+  }
+}
 
-  if place is :stop(_) and stars > @stars(place) { @best[place.code()] = stars }
+// This takes a visit, and not a number of stars, so that only a score that was earned can get in.
+pub fn Logbook.record(edit self, visit: Visit) {
+  claim is_recorded(old self, self, visit)
+
+  prove every other: Place { other == visit.place or other.code() != visit.place.code() } by {
+    place.code_reads_back(other)
+    place.code_reads_back(visit.place)
+  }
+
+  stars = visit.game.stars() else return
+  if visit.place is :stop(_) and stars > @stars(visit.place) { @best[visit.place.code()] = stars }
 }
 
 pub fn Logbook.total(self) -> Int { all_stops().sum(place => @stars(place)) }
@@ -26,14 +53,3 @@ pub fn Logbook.resume_at(self) -> Place {
 }
 
 fn all_stops() -> List<Place> { List.filled_by(tour.stop_count, index => Place.stop(index)) }
-
-test "the logbook keeps the tour's best scores, and resumes at the first gap" {
-  var logbook = Logbook {}
-  expect logbook.resume_at() == :stop(0)
-  logbook.record(:stop(0), 2)
-  logbook.record(:stop(0), 1)
-  logbook.record(:stop(2), 1)
-  logbook.record(:stop(2), 3)
-  logbook.record(:wild(:gale, 1), 3)
-  expect logbook.total() == 5 and logbook.best.size == 2 and logbook.resume_at() == :stop(1)
-}
