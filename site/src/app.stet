@@ -7,8 +7,19 @@ import ./handles
 import ./help { Help }
 import ./panel { Panel }
 import ./play
+import ./rules/game { Game }
 import ./sound { MuteButton }
 import ./stage { Stage }
+
+// These cover every handler, including any that's added later.
+//
+// The page makes only the crank that it's previewing.
+claim before play.make(crank) { play.previewed == crank }
+claim never uses Game.crank except [play.make]
+
+// It saves only the score of the game that's on show, under that game's farm.
+claim before play.save_score(won) { won.place == play.place and won.game == play.game }
+claim never uses Storage.set except [play.save_score, MuteButton]
 
 type Sheet = chart | help
 type Shortcut = undo | restart | hint | show(Sheet)

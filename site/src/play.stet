@@ -60,10 +60,18 @@ pub fn press(crank: Crank, is_by_finger: Bool) {
   }
 
   before = @game.farm
-  if not @visit.crank(crank) { return }
+  if not make(crank) { return }
   @replay = Replay(before, crank)
   if is_by_finger { @aim = none }
   if @game.stars() is not none { save_score(@visit) }
+}
+
+// The page's claims let these two off, so each should do no more than this.
+fn make(crank: Crank) -> Bool {
+  claim before Visit.crank(_, made) { made == crank }
+  claim Visit.crank.calls.size == 1
+
+  @visit.crank(crank)
 }
 
 fn save_score(won: Visit) { @saved.change(it => it.record(won)) }

@@ -25,6 +25,23 @@ test "a win counts even if the page is left during its cascade" {
   expect heading(tab)[0] == "Farm 2 of 12"
 }
 
+test "two tabs that play at once each save their own farm's score, and a wild farm saves none" {
+  set_time_limit(2m)
+  (first, second) = (open("/?farm=1"), open("/?farm=4"))
+  crank(second, ["B left"])
+  crank(first, ["F left", "F right"])
+  expect first.stored(:local, "logbook") is none
+  first.click("Crank A right")
+  second.click("Crank A left")
+  wait(2s)
+  expect first.stored(:local, "logbook") == `{"best":{"1":1,"4":3}}`
+  second.visit("/?farm=breeze-7")
+  wait(500ms)
+  crank(second, ["C right", "B left"])
+  expect second.name_of(css(".stars")) == "3 of 3 stars"
+  expect second.stored(:local, "logbook") == `{"best":{"1":1,"4":3}}`
+}
+
 test "going back during a cascade leaves none of it on the other farm" {
   tab = open("/")
   crank(tab, ["A right"])
