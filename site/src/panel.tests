@@ -29,6 +29,14 @@ test "a hint says when it's too late, and goes with the Undo that it asks for" {
   expect report(tab).ends_with("It's the first of 2 moves that align the farm.")
 }
 
+test "a hint finds a plan that takes every move that's left" {
+  set_time_limit(2m)
+  tab = open("/?farm=12")
+  crank(tab, ["M left"])
+  tab.click("Hint")
+  expect report(tab).ends_with("It's the first of 6 moves that align the farm.")
+}
+
 test "the first farm shows its move unasked, and there's no hint during a cascade" {
   tab = open("/")
   expect tab.name_of(css(".beckoning")) == "Crank A right" and tab.is_enabled("Hint")

@@ -1,7 +1,7 @@
 // These read the canvas back, pixel by pixel.
 import test_tabs { BrowserTab, css, wait }
 import ./picture/camera { spot_of }
-import ./player { crank, open }
+import ./player { crank, open, report }
 import ./rules/tour
 
 with test_tabs
@@ -85,6 +85,18 @@ test "the preview marks the turbines that it names, each in the color of its swi
     == ["amber", "paper", "violet", "amber", "paper", "violet", "amber", "amber", "paper", "paper"]
   expect paint_near(tab, 2, 9, -0.09, -0.24) == "amber"
     and paint_near(tab, 2, 9, 0.09, -0.24) == "violet"
+}
+
+test "the preview names and marks both places where wakes cancel" {
+  tab = open_still("/?farm=4")
+  tab.hover("Crank A left")
+  wait(250ms)
+  expect report(tab).ends_with("will turn. Wakes cancel at E and I.")
+  for turbine in 0..10 {
+    is_marked = paint_near(tab, 3, turbine, -0.09, -0.24) == "amber"
+      and paint_near(tab, 3, turbine, 0.09, -0.24) == "violet"
+    expect is_marked == (turbine == 4 or turbine == 8)
+  }
 }
 
 test "a wake is painted between a turbine and the one that it strikes" {
