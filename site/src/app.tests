@@ -92,6 +92,20 @@ test "the shortcuts do what the help says, but not from behind a dialog" {
   expect tab.is_visible("The tour")
 }
 
+test "each figure in the help shows the lane that its caption names" {
+  tab = open("/")
+  tab.click("How to play")
+  (figure, caption, ends) = each(
+    (1, "One notch left", ("-5", "-10")),
+    (2, "Facing the storm", ("-5", "5")),
+    (3, "Side-on, to the right", ("15", "30")),
+  )
+
+  expect tab.texts(css("figure:nth-child({figure}) figcaption")) == [caption]
+  expect tab.attribute(css("figure:nth-child({figure}) line:nth-of-type(1)"), "x2") == ends.0
+  expect tab.attribute(css("figure:nth-child({figure}) line:nth-of-type(2)"), "x2") == ends.1
+}
+
 test "muting outlasts a reload" {
   tab = open("/")
   expect tab.attribute("Mute", "aria-pressed") == "false"

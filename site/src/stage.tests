@@ -99,6 +99,30 @@ test "the preview names and marks both places where wakes cancel" {
   }
 }
 
+test "after a move, the preview marks what a crank would do to the farm as it is now" {
+  tab = open_still("/?farm=4")
+  crank(tab, ["B left"])
+  tab.hover("Crank A left")
+  wait(250ms)
+
+  // At the start, this crank would have left D, G, H and I alone too.
+  expect report(tab) == "Crank A left: A, B, C, D, F, G, H, I and J will turn. Wakes cancel at E."
+  expect badges(tab, 3) == [
+    "violet", "violet", "amber", "violet", "paper", "amber", "violet", "amber", "violet", "amber",
+  ]
+}
+
+test "the preview shows a pale needle where the real one will end" {
+  tab = open_still("/")
+  (bare, _, _) = color_near(tab, 0, 6, -0.19, 0.0)
+  tab.hover("Crank G left")
+  wait(250ms)
+  (pale, _, _) = color_near(tab, 0, 6, -0.19, 0.0)
+  expect pale > bare + 40
+  crank(tab, ["G left"])
+  expect paint_near(tab, 0, 6, -0.19, 0.0) == "coral"
+}
+
 test "a wake is painted between a turbine and the one that it strikes" {
   tab = open_still("/")
   (_, calm_green, calm_blue) = color_near(tab, 0, 3, 0.33, 0.38)

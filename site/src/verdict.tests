@@ -20,6 +20,13 @@ test "aligning the farm with the very last move earns one star" {
   expect tab.name_of(css(".verdict .stars")) == "1 of 3 stars" and tab.count(css(".earned")) == 1
 }
 
+test "one move over par earns two stars, and the verdict gives that farm's par" {
+  tab = open("/?farm=4")
+  crank(tab, ["A left", "B left", "I left"])
+  expect tab.texts(css(".verdict p")) == ["You did it in 3 moves. It can be done in 2."]
+  expect tab.name_of(css(".verdict .stars")) == "2 of 3 stars"
+}
+
 test "the squall counts down, catches the farm, and goes back for an Undo" {
   tab = open("/")
   expect countdown(tab) == "Squall in 3 moves" and tab.count(css(".pips i")) == 3

@@ -28,6 +28,11 @@ test opened_by {
   "tempest-99999" => "0.0.1.6/.0.1.1/..1...7.0/.1...2.7/2.7.2.7.7 par 4"
 }
 
+test "the number of tries is as it was, since one fewer or one more would change these" {
+  expect opened_by("breeze-59") == "....7/...2.7/0.1.7.7/.1.0.0 par 2"
+  expect opened_by("breeze-564") == "..7.1/...0.7/0.2.0.7/.2...0 par 2"
+}
+
 // A small change to how farms are drawn or chosen alters only some of them. slow/wild_farms.stet
 // does this for every seed.
 test "a hundred wild farms of each size are as they were" {
