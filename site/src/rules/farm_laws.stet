@@ -63,8 +63,6 @@ proof fn later_wakes_add_nothing(farm: Farm, crank: Crank, i: Int) {
   claim pushes(cascade, pad, :right) == pushes(cascade[..i], pad, :right)
 
   prove every j in i..cascade.size { cascade[j].push_on(pad) is none }
-  prove pushes(cascade[i..], pad, :left) == 0 and pushes(cascade[i..], pad, :right) == 0
-  prove cascade == cascade[..i] + cascade[i..]
 }
 
 // A crank never disturbs a turbine that's beside it or upwind of it.

@@ -19,7 +19,6 @@ pub proof fn rest_aligns(farm: Farm, plan: List<Crank>) {
   claim plan.size > 0 and can_align(farm.after(plan[0]), plan.size - 1)
 
   played_from_the_second(farm, plan)
-  prove aligns(farm.after(plan[0]), plan[1..])
 }
 
 proof fn played_from_the_second(farm: Farm, plan: [Crank]) {
@@ -58,20 +57,10 @@ pub proof fn slotting_in(farm: Farm, first: [Crank], crank: Crank, rest: [Crank]
     slotting_in(farm, first, crank, earlier)
     spec without = played(farm, first + earlier)
     spec within = played(farm, first + [crank] + earlier)
-    played_on(farm, first + earlier, last)
-    played_on(farm, first + [crank] + earlier, last)
-    prove first + rest == first + earlier + [last]
-    prove first + [crank] + rest == first + [crank] + earlier + [last]
     difference_lasts(without, within, crank, last)
   } else {
-    played_on(farm, first, crank)
-    prove first + rest == first and first + [crank] + rest == first + [crank]
     earlier_turbines_stay(played(farm, first), crank)
   }
-}
-
-proof fn played_on(farm: Farm, plan: [Crank], crank: Crank) {
-  claim played(farm, plan + [crank]) == played(farm, plan).after(crank)
 }
 
 proof fn earlier_turbines_stay(farm: Farm, crank: Crank) {
@@ -119,10 +108,7 @@ pub proof fn leaving_out(farm: Farm, plan: [Crank], count: Int) {
   if plan.last() is some(last) {
     spec earlier = plan[..plan.size - 1]
     leaving_out(farm, earlier, count)
-    prove plan == earlier + [last]
     if last.turbine < count {
-      prove cranks_before(plan, count) == cranks_before(earlier, count) + [last]
-      played_on(farm, cranks_before(earlier, count), last)
       agreement_lasts(
         played(farm, cranks_before(earlier, count)),
         played(farm, earlier),
@@ -130,7 +116,6 @@ pub proof fn leaving_out(farm: Farm, plan: [Crank], count: Int) {
         count,
       )
     } else {
-      prove cranks_before(plan, count) == cranks_before(earlier, count)
       earlier_turbines_stay(played(farm, earlier), last)
     }
   }

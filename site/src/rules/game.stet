@@ -58,7 +58,6 @@ pub fn Game.preview(self, crank: Crank) -> Preview {
     invariant every j: Int { turning.has(j) == (j < i and turns(@farm, crank, j)) }
     invariant every j: Int { held.has(j) == (j < i and wakes_cancel_at(@farm, crank, j)) }
     invariant is_ascending(turning) and is_ascending(held)
-    invariant turning.all(j => j < i) and held.all(j => j < i)
 
     proof farm.held_where_wakes_cancel(@farm, crank, i)
 

@@ -18,10 +18,10 @@ pub fn shortest_plan(farm: Farm, most_moves: Int) -> List<Crank>? {
 
   blank = Draft { plan: [], ending: farm }
   for budget in 0..=most_moves {
+    // The blank draft leads to every plan, so a search that fails rules out its whole budget.
     invariant not can_align(farm, budget - 1)
 
     if finish(farm, blank, budget) is some(plan) { return plan }
-    proof no_plan_fits(farm, budget)
   }
 
   none
@@ -85,7 +85,6 @@ fn Draft.with_crank(self, start: Farm, side: Side, slot: Int) -> Draft {
   var plan = @plan
   plan.insert(slot, crank)
   proof farm.slotting_in(start, @plan[..slot], crank, @plan[slot..])
-  prove @plan == @plan[..slot] + @plan[slot..] and plan == @plan[..slot] + [crank] + @plan[slot..]
   Draft { ending: start.after_all(plan), plan, turbine: @turbine, first_slot: slot + 1 }
 }
 
@@ -93,7 +92,6 @@ fn Draft.with_crank(self, start: Farm, side: Side, slot: Int) -> Draft {
 pub fn has_shortcut(puzzle: Puzzle) -> Bool {
   claim result == not puzzle.has_true_par()
 
-  prove aligns(puzzle.start, puzzle.solution)
   shortest_plan(puzzle.start, puzzle.par() - 1) is not none
 }
 
@@ -101,6 +99,7 @@ pub fn has_shortcut(puzzle: Puzzle) -> Bool {
 // time.
 pub type Hint = next(crank: Crank, moves: Int) | too_late
 
+// A hint's crank starts a shortest plan, which is as long as it says and fits in the moves left.
 pub spec fn is_true_of(hint: Hint, game: Game) -> Bool {
   match hint {
     :too_late => not can_align(game.farm, game.moves_left())

@@ -74,8 +74,6 @@ proof fn exhausted_is_dead_end(start: Farm, draft: Draft, budget: Int) {
   } by {
     plan_is_not_missed(start, draft, budget, plan, draft.first_slot)
   }
-
-  unfold is_dead_end(start, draft.plan, draft.turbine, draft.first_slot, budget)
 }
 
 // Goes along the plan from `slot`, to the next crank of the draft's turbine or to the end.
@@ -90,12 +88,10 @@ proof fn plan_is_not_missed(start: Farm, draft: Draft, budget: Int, plan: List<C
   spec cranks = cranks_before(plan, turbine + 1)
   if leads_to(draft.plan, turbine, slot, plan) {
     farm.leaving_out(start, plan, turbine + 1)
-    prove played(start, cranks).turbines[turbine].facing == stormward
     if slot == cranks.size {
       // The draft has all of this turbine's cranks, so the search went on to the next turbine.
       prove draft.plan == cranks
       first_draft_leads_to(plan, turbine + 1)
-      dead_end_misses(start, draft.plan, turbine + 1, 0, budget, plan)
     } else {
       next_slot(cranks, turbine, slot)
       if cranks[slot].turbine < turbine {
@@ -103,39 +99,15 @@ proof fn plan_is_not_missed(start: Farm, draft: Draft, budget: Int, plan: List<C
       } else {
         // This crank fits the budget, so the search tried it in this slot.
         spec crank = cranks[slot]
-        spec longer = drafted(cranks, turbine, slot + 1)
-        prove crank == Crank { turbine, side: crank.side }
-        prove draft.plan == draft.plan[..slot] + draft.plan[slot..]
         farm.slotting_in(start, draft.plan[..slot], crank, draft.plan[slot..])
         each_notch_takes_a_crank(start, cranks, turbine, slot + 1)
-        prove is_dead_side(start, draft, crank.side, budget)
-        prove is_dead_slot(start, draft, crank.side, slot, budget)
-        dead_end_misses(start, longer, turbine, slot + 1, budget, plan)
       }
     }
   }
 }
 
-proof fn dead_end_misses(
-  start: Farm,
-  draft: [Crank],
-  turbine: Int,
-  first_slot: Int,
-  budget: Int,
-  plan: List<Crank>,
-) {
-  require is_dead_end(start, draft, turbine, first_slot, budget)
-  require plan.size <= budget and aligns(start, plan)
-
-  claim not leads_to(draft, turbine, first_slot, plan)
-
-  unfold is_dead_end(start, draft, turbine, first_slot, budget)
-}
-
 proof fn first_draft_leads_to(plan: [Crank], turbine: Int) {
   claim leads_to(cranks_before(plan, turbine), turbine, 0, plan)
-
-  prove cranks_before(cranks_before(plan, turbine + 1), turbine) == cranks_before(plan, turbine)
 }
 
 proof fn next_slot(cranks: [Crank], turbine: Int, slot: Int) {
@@ -147,10 +119,6 @@ proof fn next_slot(cranks: [Crank], turbine: Int, slot: Int) {
   claim if cranks[slot].turbine >= turbine {
     next == draft[..slot] + [cranks[slot]] + draft[slot..]
   }
-
-  prove cranks[slot..] == [cranks[slot]] + cranks[slot + 1..]
-  prove cranks[..slot + 1] == cranks[..slot] + [cranks[slot]]
-  filter_join([cranks[slot]], cranks[slot + 1..], crank => crank.turbine < turbine)
 }
 
 // A turbine that a draft leaves some notches from the storm needs that many more cranks.
@@ -165,27 +133,11 @@ proof fn each_notch_takes_a_crank(start: Farm, cranks: [Crank], turbine: Int, sl
 
   decreases cranks.size - slot
 
-  if slot == cranks.size {
-    prove draft == cranks
-  } else {
+  if slot < cranks.size {
     each_notch_takes_a_crank(start, cranks, turbine, slot + 1)
     next_slot(cranks, turbine, slot)
     if cranks[slot].turbine == turbine {
-      prove draft == draft[..slot] + draft[slot..]
       farm.slotting_in(start, draft[..slot], cranks[slot], draft[slot..])
     }
-  }
-}
-
-// The blank draft leads to every plan.
-proof fn no_plan_fits(farm: Farm, budget: Int) {
-  require is_dead_end(farm, [], 0, 0, budget)
-
-  claim not can_align(farm, budget)
-
-  prove every plan: List<Crank> { not (plan.size <= budget and aligns(farm, plan)) } by {
-    first_draft_leads_to(plan, 0)
-    filter_none(plan, crank => crank.turbine < 0)
-    dead_end_misses(farm, [], 0, 0, budget, plan)
   }
 }

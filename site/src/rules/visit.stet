@@ -63,6 +63,4 @@ pub proof fn nobody_beats_par(visit: Visit) {
   require visit.game.status() == :aligned
 
   claim visit.game.cranks.size >= visit.game.puzzle.par()
-
-  prove aligns(visit.game.puzzle.start, visit.game.cranks)
 }
