@@ -19,6 +19,9 @@ pub proof fn rest_aligns(farm: Farm, plan: List<Crank>) {
   claim plan.size > 0 and can_align(farm.after(plan[0]), plan.size - 1)
 
   played_from_the_second(farm, plan)
+
+  // Naming the plan that does it saves the prover a search.
+  prove aligns(farm.after(plan[0]), plan[1..])
 }
 
 proof fn played_from_the_second(farm: Farm, plan: [Crank]) {
