@@ -1,5 +1,5 @@
 #!/usr/bin/env python3
-"""Cranks a turbine in Chromium with a pen, which a page test has no way to hold."""
+"""Cranks a turbine in Chromium with each kind of pointer. A page test has no way to hold a pen."""
 import functools, http.server, json, os, shutil, subprocess, sys, tempfile, threading, time
 
 # Chromium's own input has no pen that only touches. A browser sends the same events for one as for
@@ -69,21 +69,75 @@ class Tab:
         while not self.read(code):
             assert time.monotonic() < deadline, f"this never came true: {code}"
 
-    def tap(self, point):
+    def press(self, pointer, point):
         # A tap's click comes a little after the touch has ended.
         self.read("{ window.clicked = false; onclick = () => { window.clicked = true } }")
-        self.call("Input.dispatchTouchEvent", type="touchStart", touchPoints=[point])
-        self.call("Input.dispatchTouchEvent", type="touchEnd", touchPoints=[])
+        pointer.press(self, point)
         self.wait_for("window.clicked")
 
 
-def check(tab):
+class Tip:
+    """A pointer that the browser knows of only while it touches the screen."""
+
+    def __init__(self, kind):
+        self.kind = kind
+
+    def press(self, tab, point):
+        if self.kind == "pen":
+            tab.read(f"void {FINGER_AS_PEN}")
+        tab.call("Input.dispatchTouchEvent", type="touchStart", touchPoints=[point])
+        tab.call("Input.dispatchTouchEvent", type="touchEnd", touchPoints=[])
+
+
+class Cursor:
+    """A pointer that stays over the button after a press, in which it may slip a little."""
+
+    def __init__(self, kind, slip=0):
+        self.kind, self.slip = kind, slip
+
+    def hover(self, tab, point):
+        tab.call("Input.dispatchMouseEvent", type="mouseMoved", pointerType=self.kind, **point)
+
+    def press(self, tab, point):
+        send = functools.partial(
+            tab.call, "Input.dispatchMouseEvent", pointerType=self.kind, button="left", **point
+        )
+        send(type="mousePressed", clickCount=1, force=0.5)
+        if self.slip:
+            send(type="mouseMoved", buttons=1, force=0.5, y=point["y"] + self.slip)
+        send(type="mouseReleased", clickCount=1, y=point["y"] + self.slip)
+
+
+# Each has a name, the pointer that hovers first if any does, and the one that presses.
+HANDS = [
+    ("a mouse", Cursor("mouse"), Cursor("mouse")),
+    ("a mouse that slips", Cursor("mouse"), Cursor("mouse", slip=2)),
+    ("a finger", None, Tip("touch")),
+    ("a pen on a drawing tablet", Cursor("pen"), Cursor("pen")),
+    ("a pen that hovers over a screen", Cursor("pen"), Tip("pen")),
+    ("a pen that can't hover", None, Tip("pen")),
+    ("a pen that lands at once, and slips", None, Cursor("pen", slip=2)),
+]
+
+
+def fault(tab, hovering, pressing):
+    """Whatever the pointer, hovering or else a first press previews, and the next press cranks."""
     point = tab.open()
-    tab.read(f"void {FINGER_AS_PEN}")
-    tab.tap(point)
-    assert tab.shown() == (0, True), "a pen's first tap didn't just preview"
-    tab.tap(point)
-    assert tab.shown() == (1, False), "a pen's second tap didn't crank"
+    if hovering:
+        hovering.hover(tab, point)
+    else:
+        tab.press(pressing, point)
+    if tab.shown() != (0, True):
+        return "didn't get a preview before its crank"
+    tab.press(pressing, point)
+    if tab.shown()[0] != 1:
+        return "didn't make the crank that it was previewing"
+
+
+def check(tab):
+    faults = [f"{name} {found}" for name, *hand in HANDS if (found := fault(tab, *hand))]
+    if faults:
+        sys.exit("\n".join(faults))
 
 
 def main():
