@@ -60,6 +60,15 @@ view Pair(index: Int, turbine: Turbine, camera: Camera) {
   </div>
 }
 
+// The tip of a finger or a pen leaves the button as it's lifted, just before its click. So
+// leaving can't end its preview, or it would never get to make the crank.
+fn is_tip(event: PointerEvent) -> Bool { event.touch or event.pen }
+
+// A pen that slips as it's pressed isn't pointing, and its first press should only preview.
+fn is_pointing(event: PointerEvent) -> Bool {
+  not event.touch and not (event.pen and event.pressure > 0.0)
+}
+
 view Handle(crank: Crank) {
   <button
     class="plain handle {crank.side.name}"
@@ -69,14 +78,14 @@ view Handle(crank: Crank) {
     aria-disabled={play.status != :playing}
     class.beckoning={play.beckoning == crank}
     class.aimed={play.previewed == crank}
-    on.pointermove={if not event.touch { play.aim_at(crank) }}
-    on.pointerleave={if not event.touch { play.look_away(crank) }}
+    on.pointermove={if is_pointing(event) { play.aim_at(crank) }}
+    on.pointerleave={if not is_tip(event) { play.look_away(crank) }}
     on.keyup={if event.key == "Tab" { play.aim_at(crank) }}
     on.focus={@last_focused = crank}
     on.blur={play.look_away(crank)}
     on.click={
       sound.unlock()
-      play.press(crank, event.touch)
+      play.press(crank, is_tip(event))
     }
   >
     <span>

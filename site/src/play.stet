@@ -52,8 +52,8 @@ pub fn look_away(crank: Crank) {
 }
 
 // A press only ever makes the move that's being previewed. Any other press previews its own move,
-// which is how a finger gets to see one.
-pub fn press(crank: Crank, is_by_finger: Bool) {
+// which is how the tip of a finger or a pen gets to see one.
+pub fn press(crank: Crank, is_by_tip: Bool) {
   if @previewed != crank {
     @aim = crank
     return
@@ -62,7 +62,7 @@ pub fn press(crank: Crank, is_by_finger: Bool) {
   before = @game.farm
   if not make(crank) { return }
   @replay = Replay(before, crank)
-  if is_by_finger { @aim = none }
+  if is_by_tip { @aim = none }
   if @game.stars() is not none { save_score(@visit) }
 }
 
