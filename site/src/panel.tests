@@ -50,3 +50,12 @@ test "the lesson shows once, on a phone too" {
   tab.resize(width, height)
   expect tab.screen().split_text("Order matters.").list().size == 2
 }
+
+test "on a small phone that's on its side, the tools fit their card and leave the preview clear" {
+  tab = open("/?farm=10")
+  tab.resize(568, 300)
+  wait(500ms)
+  tab.hover("Crank A left")
+  expect not tab.overflows_horizontally(css(".panel"))
+  expect not tab.bounding_box(css(".tools")).overlaps(tab.bounding_box(css(".report")))
+}
