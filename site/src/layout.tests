@@ -1,0 +1,109 @@
+// Whatever the cards say, all of it can be read without scrolling, in windows of every shape.
+import test_tabs { BoundingBox, BrowserTab, css, open_blank_tab, wait }
+import ./player { report }
+
+with test_tabs
+
+const windows = [
+  // Phones that are upright, and then on their sides, most of them less the browser's bars.
+  (320, 568), (360, 640), (375, 553), (412, 732),
+  (568, 300), (640, 280), (667, 310), (800, 280), (844, 390),
+  // Either side of where the layout changes.
+  (600, 600), (601, 600), (620, 612), (720, 610), (721, 608), (721, 610),
+  (768, 1024), (1366, 625),
+]
+
+fn is_inside(inner: BoundingBox, outer: BoundingBox) -> Bool {
+  outer.x <= inner.x
+    and outer.y <= inner.y
+    and inner.x + inner.width <= outer.x + outer.width
+    and inner.y + inner.height <= outer.y + outer.height
+}
+
+// A box, and what has to fit in it without overlapping.
+const contents = [
+  ("main", ".glass, .countdown"),
+  ("main > header", "h1, nav button"),
+  (".panel", "hgroup, dl > div, .report, .tools button"),
+]
+
+fn faults(tab: BrowserTab) -> List<Text> {
+  var found = List<Text>()
+  for (container, selector) in contents {
+    (box, parts) = (tab.bounding_box(css(container)), tab.bounding_boxes(css(selector)))
+    if not parts.all(part => is_inside(part, box)) { found.push("{container} overflows") }
+    if parts.any(part => parts.count(other => other.overlaps(part)) > 1) {
+      found.push("{container} overlaps")
+    }
+  }
+
+  box = tab.bounding_box(css(".report"))
+  if not tab.bounding_boxes(css(".report > *")).all(words => is_inside(words, box)) {
+    found.push(".report overflows")
+  }
+
+  cards = tab.bounding_boxes(css(".glass, .countdown"))
+  if tab.bounding_boxes(css(".pair")).any(pair => cards.any(card => card.overlaps(pair))) {
+    found.push("a turbine is covered")
+  }
+
+  found
+}
+
+fn faults_in_any_window(tab: BrowserTab) -> List<Text> {
+  var found = List<Text>()
+  for (width, height) in windows {
+    tab.resize(width, height)
+    wait(250ms)
+    for fault in faults(tab) { found.push("{width}x{height}: {fault}") }
+  }
+
+  found
+}
+
+// A touch screen has the larger type, and the longer previews.
+fn open_by_touch(address: Str, orders: [Str]) -> BrowserTab {
+  tab = open_blank_tab()
+  tab.add_touch_screen()
+  tab.resize(360, 640)
+  tab.set_frame_rate(4)
+  tab.visit(address)
+  wait(500ms)
+  for order in orders {
+    tab.tap("Crank {order}")
+    tab.tap("Crank {order}")
+    wait(2s)
+  }
+
+  tab
+}
+
+test "the longest lessons fit every window" {
+  set_time_limit(2m)
+  expect faults_in_any_window(open_by_touch(each("/?farm=3", "/?farm=6"), [])) == []
+}
+
+test "a long preview, and then a win, fit every window under the longest title" {
+  set_time_limit(3m)
+  tab = open_by_touch("/?farm=12", ["E left", "B left", "A right", "C right"])
+  tab.tap("Crank B left")
+  expect report(tab).ends_with("Wakes cancel at J, Q, R and S. Tap again to crank it.")
+  expect faults_in_any_window(tab) == []
+  tab.tap("Crank B left")
+  wait(2s)
+  expect tab.is_visible("Next farm")
+  expect faults_in_any_window(tab) == []
+}
+
+test "a hint that it's too late, and then a loss, fit every window" {
+  set_time_limit(3m)
+  tab = open_by_touch("/?farm=1", ["F right", "F right"])
+  tab.tap("Hint")
+  expect report(tab).ends_with("Undo a move, and ask again.")
+  expect faults_in_any_window(tab) == []
+  tab.tap("Crank F right")
+  tab.tap("Crank F right")
+  wait(2s)
+  expect tab.is_visible("Caught by the squall")
+  expect faults_in_any_window(tab) == []
+}
