@@ -21,7 +21,7 @@ main {
   grid-template:
     "header field" auto
     "panel field" minmax(0, 1fr)
-    / min(22.5rem, 42vw) minmax(0, 1fr);
+    / clamp(min(17.5rem, 50vw), 42vw, 22.5rem) minmax(0, 1fr);
   height: 100dvh;
   overflow: hidden;
 }
@@ -104,7 +104,7 @@ h1 {
   }
 }
 
-@media (max-aspect-ratio: 1/1), (max-height: 38rem) {
+@media (max-aspect-ratio: 1/1), (max-width: 52rem), (max-height: 38rem) {
   :root {
     --margin: 0.6rem;
   }
@@ -131,5 +131,11 @@ h1 {
 @media (max-aspect-ratio: 1/1) {
   main > header {
     margin: var(--margin) var(--margin) 0;
+  }
+}
+
+@media (max-height: 22rem) {
+  :root {
+    --margin: 0.4rem;
   }
 }

@@ -39,3 +39,9 @@ i {
 .spent {
   background: rgb(255 255 255 / 0.2);
 }
+
+@media (min-aspect-ratio: 1/1) and (max-width: 40rem) {
+  .countdown {
+    font-size: 0.85rem;
+  }
+}

@@ -138,7 +138,7 @@ dd {
   }
 }
 
-@media (min-aspect-ratio: 1/1) and (max-height: 38rem) {
+@media (min-aspect-ratio: 1/1) and ((max-width: 52rem) or (max-height: 38rem)) {
   .panel {
     gap: 0.5rem;
     font-size: 0.85rem;
@@ -159,15 +159,41 @@ dd {
     padding-block: 0.4rem;
     font-size: 0.8rem;
   }
+}
 
-  .tools {
-    position: sticky;
-    bottom: 0;
+/* A phone on its side has room for just one line of heading, and one of figures. */
+@media (min-aspect-ratio: 1/1) and (max-height: 22rem) {
+  .panel {
+    gap: 0.3rem;
+  }
+
+  hgroup,
+  dl > div {
+    display: flex;
+    align-items: baseline;
+    gap: 0.3rem;
+  }
+
+  dl {
+    gap: 0.3rem;
+  }
+
+  hgroup p,
+  dt {
+    font-size: 0.72rem;
+  }
+
+  dd {
+    font-size: 0.9rem;
+  }
+
+  .report {
+    padding: 0.3rem 0.5rem;
   }
 }
 
 /* Where room is short, the lesson shares the report's box. */
-@media (max-aspect-ratio: 1/1), (max-height: 38rem) {
+@media (max-aspect-ratio: 1/1), (max-width: 52rem), (max-height: 38rem) {
   .lesson,
   .report .controls {
     display: none;
