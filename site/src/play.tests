@@ -42,6 +42,19 @@ test "two tabs that play at once each save their own farm's score, and a wild fa
   expect second.stored(:local, "logbook") == `{"best":{"1":1,"4":3}}`
 }
 
+test "where nothing can be stored, a win on the tour is said to be unsaved, and a wild one isn't" {
+  set_time_limit(2m)
+  notice = "Your changes couldn't be saved on this device."
+  tab = open("/?farm=breeze-7")
+  tab.set_storage_full(true)
+  crank(tab, ["C right", "B left"])
+  expect tab.is_visible("Next farm") and not tab.has_text(css("body"), notice)
+  tab.visit("/?farm=1")
+  wait(500ms)
+  crank(tab, ["A right"])
+  expect tab.has_text(css("body"), notice)
+}
+
 test "going back during a cascade leaves none of it on the other farm" {
   tab = open("/")
   crank(tab, ["A right"])
