@@ -63,7 +63,7 @@ pub fn press(crank: Crank, is_by_tip: Bool) {
   if not make(crank) { return }
   @replay = Replay(before, crank)
   if is_by_tip { @aim = none }
-  if @game.stars() is not none { save_score(@visit) }
+  if @place is :stop(_) and @game.stars() is not none { save_score(@visit) }
 }
 
 // The page's claims let these two off, so each should do no more than this.
