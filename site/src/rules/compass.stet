@@ -40,5 +40,15 @@ pub table side_faced(facing: Facing) -> Side? {
   else  => none
 }
 
+// A turbine faces the side that's the shorter way round from the storm.
+claim every facing: Facing {
+  (side_faced(facing) is none) == (facing % 4 == 0) and every side: Side {
+    if side_faced(facing) == side {
+      notches_between(turned(facing, side.opposite()), stormward)
+        < notches_between(facing, stormward)
+    }
+  }
+}
+
 expect turned(0, :right) == 1 and turned(0, :left) == 7 and turned(7, :right) == 0
 expect notches_between(7, 1) == 2 and notches_between(0, 4) == 4
