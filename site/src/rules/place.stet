@@ -53,3 +53,7 @@ expect Place.from_code(
 ) is none
 
 expect Place.stop(0).next(5) == :stop(1) and Place.stop(11).next(5) == :wild(:tempest, 5)
+
+test "a wild farm leads on to a new one of its size" (force: Force, was: Seed, seed: Seed) {
+  expect Place.wild(force, was).next(seed) == :wild(force, seed)
+}
