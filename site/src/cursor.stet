@@ -24,5 +24,6 @@ fn in_next_row(from: Crank, direction: Int, pads: [Pad]) -> Crank {
   })
 
   target = nearest else return from
-  Crank { turbine: pads.find(target) else from.turbine, side: from.side }
+  turbine = pads.find(target) else panic("the nearest pad is one of the farm's")
+  Crank { turbine, side: from.side }
 }

@@ -22,8 +22,8 @@ pub fn Replay.new(before: Farm, crank: Crank) -> Replay {
 
   cascade = before.cascade(crank)
   first_row = before.turbines[crank.turbine].pad.row
-  last_row = cascade.last_where(it => it.effect != :missed)?.pad.row else first_row
-  Replay { before, cascade, front: F64(first_row), last_row: F64(last_row) }
+  last = cascade.last_where(it => it.effect != :missed) else panic("the cranked turbine swings")
+  Replay { before, cascade, front: F64(first_row), last_row: F64(last.pad.row) }
 }
 
 pub fn Replay.advance(edit self, seconds: F64) { @front += rows_per_second * seconds }
