@@ -26,7 +26,11 @@ pub fn Replay.new(before: Farm, crank: Crank) -> Replay {
   Replay { before, cascade, front: F64(first_row), last_row: F64(last.pad.row) }
 }
 
-pub fn Replay.advance(edit self, seconds: F64) { @front += rows_per_second * seconds }
+pub fn Replay.advance(edit self, seconds: F64) {
+  claim @before == old @before and @cascade == old @cascade
+
+  @front += rows_per_second * seconds
+}
 
 pub fn Replay.is_over(self) -> Bool { @front >= @last_row + rows_to_fade }
 
