@@ -1,5 +1,5 @@
 import test_tabs { BrowserTab, css, wait }
-import ./player { countdown, crank, facings, figures, open }
+import ./player { countdown, crank, facings, figures, has_notice, open }
 import ./words
 
 with test_tabs
@@ -68,6 +68,28 @@ test "going back during a cascade leaves none of it on the other farm" {
 test "an address opens its wild farm" {
   tab = open("/?farm=breeze-7")
   expect heading(tab) == ["Wild farm", "Breeze 7"] and figures(tab) == ["4 of 10", "0", "2"]
+}
+
+test "capitals don't matter in a wild farm's name" {
+  tab = open(each("/?farm=Gale-4821", "/?farm=GALE-4821"))
+  expect heading(tab)[1] == "Gale 4821" and figures(tab) == ["4 of 14", "0", "3"]
+  expect not has_notice(tab)
+}
+
+test "an address that names no farm says so, for as long as no move has been made" {
+  set_time_limit(2m)
+  tab = open(each("/?farm=13", "/?farm=gale-100000", "/?farm=fog-1"))
+  expect heading(tab)[1] == "First Gust" and has_notice(tab)
+  crank(tab, ["A left"])
+  tab.hover("Undo")
+  expect not has_notice(tab)
+  tab.click("Undo")
+  expect has_notice(tab)
+}
+
+test "an address with no farm in it, or an empty one, gets no notice" {
+  tab = open(each("/", "/?farm=", "/?from=fog-1"))
+  expect heading(tab)[1] == "First Gust" and not has_notice(tab)
 }
 
 // The browser makes its farms in JavaScript, and the tests of the rules run as native code.

@@ -29,3 +29,7 @@ pub fn facings(tab: BrowserTab) -> List<Text> {
 pub fn report(tab: BrowserTab) -> Text { tab.texts(css(".report")).join("") }
 
 pub fn countdown(tab: BrowserTab) -> Text { tab.texts(css(".countdown")).join("") }
+
+pub const notice = "That address names no farm, so here is the tour."
+
+pub fn has_notice(tab: BrowserTab) -> Bool { tab.is_visible(notice) }
