@@ -27,7 +27,18 @@ pub fn Place.code(self) -> Text {
 // The address that's given for a farm opens that farm, so no two farms have the same one.
 pub proof fn code_reads_back(place: Place) { claim Place.from_code(place.code()) == place }
 
+// People type addresses too, so capitals don't matter, and nor does how a number is written.
+spec fn is_named_by(place: Place, code: Str) -> Bool {
+  (name, number) = code.cut('-')
+  match place {
+    :stop(index) => number is none and name.to_int() == index + 1
+    :wild(force, seed) => name.lower_ascii() == force.name and number?.to_int() == seed
+  }
+}
+
 pub fn Place.from_code(code: Str) -> Place? {
+  claim every place: Place { (result == place) == is_named_by(place, code) }
+
   (first, second) = code.cut('-')
   if second is some(seed) {
     return :wild(try Force.from_name(first), try Seed.of(try seed.to_int()))
