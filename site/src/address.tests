@@ -1,9 +1,11 @@
 // However an address is mistyped, the page opens the farm that it names, or says that it names
 // none.
 import codec
+import random
 import test_tabs { css }
 import ./player { has_notice, open }
 import ./rules/place { Place }
+import ./rules/wild { Force }
 import ./words
 
 with test_tabs
@@ -25,14 +27,14 @@ fn mistyped(code: [u8], position: Int, slip: Slip) -> List<u8> {
   concat([code[..position], typed, code[position + 1..]])
 }
 
-test "a slip in an address never opens an unnamed farm without a word" (
-  meant: Place,
-  position: u8,
-  slip: Slip,
-) {
+// Each address takes a second or two to open, so this draws just a few for each kind of slip.
+test "a slip in an address never opens an unnamed farm without a word" {
   set_time_limit(2m)
+  var rng = random.new(each(0..3))
+  slip = each(Slip.capitalized, :dropped, :doubled, :replaced(u8(rng.below(256))))
+  meant = each(Place.stop(rng.below(12)), :wild(Force.all[rng.below(3)], rng.below(100_000)))
   code = meant.code()
-  typed = mistyped(code.bytes, Int(position) % code.size, slip)
+  typed = mistyped(code.bytes, rng.below(code.size), slip)
   named = Place.from_code(typed.utf8_lossy())
   tab = open("/?farm={escaped(typed)}")
   expect tab.texts(css("h2")) == [words.title(named else Place.stop(0))]

@@ -1,6 +1,6 @@
 // Whatever the cards say, all of it can be read without scrolling, in windows of every shape.
 import test_tabs { BoundingBox, BrowserTab, css, open_blank_tab, wait }
-import ./player { report }
+import ./player { has_notice, report }
 
 with test_tabs
 
@@ -82,6 +82,17 @@ fn open_by_touch(address: Str, orders: [Str]) -> BrowserTab {
 test "the longest lessons fit every window" {
   set_time_limit(2m)
   expect faults_in_any_window(open_by_touch(each("/?farm=3", "/?farm=6"), [])) == []
+}
+
+test "the notice of a bad address fits every window, on the farms with the longest lesson and title" {
+  set_time_limit(2m)
+  (farms_won, title) = each((5, "There and Back"), (11, "Eye of the Storm"))
+  tab = open_by_touch("/", [])
+  scores = List.filled_by(farms_won, i => "\"{i + 1}\":3").join(",")
+  tab.store(:local, "logbook", "\{\"best\":\{{scores}}}")
+  tab.visit("/?farm=13")
+  expect tab.is_visible(title) and has_notice(tab)
+  expect faults_in_any_window(tab) == []
 }
 
 test "a long preview, and then a win, fit every window under the longest title" {

@@ -60,6 +60,10 @@ dd {
   color: #a9c3d2;
 }
 
+.notice {
+  display: block;
+}
+
 .report .left {
   color: var(--leftward);
 }

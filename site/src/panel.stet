@@ -33,7 +33,12 @@ view Report() {
       <strong>"Hint: "</strong>
       {words.hint(hint)}
     } else {
-      <span class="boxed-lesson">{words.lesson(play.place)}</span>
+      if play.shows_notice {
+        // A screen reader doesn't read out what a status holds as the page opens.
+        <strong class="notice" role="alert">"That address names no farm, so here is the tour."</strong>
+      } else {
+        <span class="boxed-lesson">{words.lesson(play.place)}</span>
+      }
       <span class="controls for-mouse">
         "Point at either side of a turbine to preview its wakes. Click to crank it."
       </span>

@@ -3,7 +3,7 @@ import router
 import storage
 import ./rules/farm { Crank }
 import ./rules/logbook { Logbook }
-import ./rules/place { Place }
+import ./rules/place { Place, is_stray }
 import ./rules/replay { Replay }
 import ./rules/visit { Visit }
 import ./rules/wild { Seed }
@@ -14,12 +14,16 @@ pub live logbook = @saved.value
 // The address names the farm, so it can be shared and Back works. An address that names none gets
 // the one that the player had got to when the page opened.
 var home = @logbook.resume_at()
-live addressed = Place.from_code(router.query("farm") else "") else @home
+live asked_for = router.query("farm") else ""
+live addressed = Place.from_code(@asked_for) else @home
 
 var visit = Visit(@addressed)
 pub live place = @visit.place
 pub live game = @visit.game
 pub live hint = @visit.hint
+
+// Until they move, the player is told if this isn't the farm that their address asked for.
+pub live shows_notice = is_stray(@asked_for) and @game.cranks.is_empty()
 
 // The game takes a move at once, and this shows it happening.
 pub var replay: Replay? = none

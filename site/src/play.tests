@@ -1,5 +1,5 @@
-import test_tabs { BrowserTab, css, wait }
-import ./player { countdown, crank, facings, figures, has_notice, open }
+import test_tabs { BrowserTab, css, role, wait }
+import ./player { countdown, crank, facings, figures, has_notice, open, report }
 import ./words
 
 with test_tabs
@@ -85,6 +85,21 @@ test "an address that names no farm says so, for as long as no move has been mad
   expect not has_notice(tab)
   tab.click("Undo")
   expect has_notice(tab)
+}
+
+test "the notice is an alert, gives way to a preview or a hint, and goes with its address" {
+  tab = open("/?farm=%FF")
+  expect tab.texts(role(:alert)) == [player.notice]
+  tab.hover("Crank A left")
+  expect report(tab).starts_with("Crank A left: ") and not has_notice(tab)
+  tab.click("Farms")
+  tab.click(css(".tile[aria-current=true]"))
+  tab.hover("Undo")
+  expect tab.address() == "/?farm=1" and not has_notice(tab)
+  tab.back()
+  expect has_notice(tab)
+  tab.click("Hint")
+  expect report(tab).starts_with("Hint: ") and not has_notice(tab)
 }
 
 test "an address with no farm in it, or an empty one, gets no notice" {
