@@ -1,5 +1,5 @@
 import test_tabs { css, role }
-import ./player { crank, figures, open }
+import ./player { choose, crank, figures, open }
 
 with test_tabs
 
@@ -27,6 +27,25 @@ test "choosing a farm opens it, and choosing the one that's open keeps its game"
   tab.click("Farms")
   tab.click(css(".tile[aria-current=true]"))
   expect figures(tab) == ["3 of 10", "1", "2"]
+}
+
+test "choosing the farm that's just been won, or been caught on, starts it afresh" {
+  set_time_limit(2m)
+  tab = open("/")
+  crank(tab, ["A right"])
+  choose(tab, "1. First Gust")
+  expect figures(tab) == ["0 of 7", "0", "1"]
+  crank(tab, ["A left", "A left", "A left"])
+  expect tab.is_visible("Caught by the squall")
+  choose(tab, "1. First Gust")
+  expect figures(tab) == ["0 of 7", "0", "1"]
+  tab.click("Farms")
+  expect tab.name_of(css(".tile[aria-current=true] .stars")) == "3 of 3 stars"
+  tab.click("Close")
+  choose(tab, "12. Eye of the Storm")
+  crank(tab, ["E left"])
+  choose(tab, "12. Eye of the Storm")
+  expect figures(tab) == ["6 of 19", "1", "5"]
 }
 
 test "a wild farm is as large as its button says" {

@@ -19,6 +19,12 @@ pub fn crank(tab: BrowserTab, orders: [Str]) {
   }
 }
 
+// The tile is named as in "1. First Gust".
+pub fn choose(tab: BrowserTab, tile: Str) {
+  tab.click("Farms")
+  tab.click(css(".tile strong", text: tile))
+}
+
 // How many turbines face the storm, the moves made, and par.
 pub fn figures(tab: BrowserTab) -> List<Text> { tab.texts(css("dd")) }
 
