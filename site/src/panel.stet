@@ -35,7 +35,9 @@ view Report() {
     } else {
       if play.shows_notice {
         // A screen reader doesn't read out what a status holds as the page opens.
-        <strong class="notice" role="alert">"That address names no farm, so here is the tour."</strong>
+        <strong class="notice" role="alert">
+          "That address names no farm, so here is the tour."
+        </strong>
       } else {
         <span class="boxed-lesson">{words.lesson(play.place)}</span>
       }

@@ -101,7 +101,11 @@ pub fn advance(seconds: F64) {
   if @replay?.is_over() == true { @replay = none }
 }
 
-pub fn go_to(destination: Place) { router.push("?farm={destination.code()}") }
+// Going to the farm that's open starts it afresh if its game is over, even during its last cascade.
+pub fn go_to(destination: Place) {
+  if destination == @place and @game.status() != :playing { begin(Visit(destination)) }
+  router.push("?farm={destination.code()}")
+}
 
 pub fn new_seed() -> Seed { Random.below(wild.seed_count) }
 
@@ -110,8 +114,11 @@ pub fn go_on() { go_to(@place.next(new_seed())) }
 task follow_address {
   restart on @addressed
 
-  if @addressed == @place { return }
-  @visit = Visit(@addressed)
+  if @addressed != @place { begin(Visit(@addressed)) }
+}
+
+fn begin(next: Visit) {
+  @visit = next
   @aim = none
   @replay = none
 }
