@@ -1,4 +1,5 @@
 // A farm, and the cascade that one crank sets off in it.
+import json { Json }
 import ./compass { Facing, Side, notches_between, stormward, turned }
 import ./wake { Pad }
 
@@ -10,6 +11,7 @@ pub data Turbine { pad: Pad, facing: Facing }
 
 // The player's move. A turbine goes by its position in the farm's list.
 pub data Crank { turbine: Int, side: Side }
+pub Crank is Json
 
 // What a cascade does to one turbine. It's held if the wakes that strike it cancel.
 pub type Effect = missed | held | cranked(Side) | swung(Side)
