@@ -13,13 +13,13 @@ import ./stage { Stage }
 
 // These cover every handler, including any that's added later.
 //
-// The page makes only the crank that it's previewing.
+// The page makes only the crank that it's previewing, apart from playing back those that were kept.
 claim before play.make(crank) { play.previewed == crank }
-claim never uses Game.crank except [play.make]
+claim never uses Game.crank except [play.make, play.recall]
 
 // It saves only the score of the game that's on show, under that game's farm.
 claim before play.save_score(won) { won.place == play.place and won.game == play.game }
-claim never uses Storage.set except [play.save_score, MuteButton]
+claim never uses Storage.set except [play.save_score, play.keep, MuteButton]
 
 // It tries to save only when there's a score to keep, so it never warns of losing one that wasn't.
 claim before play.save_score(won) { won.place is :stop(_) and won.game.status() == :aligned }

@@ -1,7 +1,9 @@
 // The game that's being played, and what the player is doing to it.
+import json
 import router
 import storage
 import ./rules/farm { Crank }
+import ./rules/kept { Kept, resume }
 import ./rules/logbook { Logbook }
 import ./rules/place { Place, is_stray }
 import ./rules/replay { Replay }
@@ -17,7 +19,7 @@ var home = @logbook.resume_at()
 live asked_for = router.query("farm") else ""
 live addressed = Place.from_code(@asked_for) else @home
 
-var visit = Visit(@addressed)
+var visit = recall()
 pub live place = @visit.place
 pub live game = @visit.game
 pub live hint = @visit.hint
@@ -121,4 +123,23 @@ fn begin(next: Visit) {
   @visit = next
   @aim = none
   @replay = none
+}
+
+const game_key = "game"
+
+fn recall() -> Visit {
+  resume(@addressed, @asked_for, json.try_decode<Kept>(Storage.get(:tab, game_key) else ""))
+}
+
+live to_keep = Kept.of(@visit, @asked_for)
+
+task keep_game {
+  restart on @to_keep
+
+  keep(@to_keep)
+}
+
+// If the game can't be stored, the one that was has to go, or a reload would go back to it.
+fn keep(latest: Kept) {
+  if not Storage.set(:tab, game_key, json.encode(latest)) { _ = Storage.set(:tab, game_key, none) }
 }

@@ -11,6 +11,11 @@ pub fn open(address: Str) -> BrowserTab {
   tab
 }
 
+pub fn reload(tab: BrowserTab) {
+  tab.reload()
+  wait(500ms)
+}
+
 // Each order is a button's label without its first word, such as "A left".
 pub fn crank(tab: BrowserTab, orders: [Str]) {
   for order in orders {

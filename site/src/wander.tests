@@ -11,7 +11,7 @@ import ./words
 
 with test_tabs
 
-type Step = undo | restart | choose_same | choose_other
+type Step = undo | restart | choose_same | choose_other | reload
 
 data Model { place: Place, game: Game }
 
@@ -48,6 +48,10 @@ fn take_step(tab: BrowserTab, edit model: Model, step: Step) {
       choose(tab, "{other.code()}. {words.title(other)}")
       model = opened(other)
     }
+    :reload => {
+      tab.reload()
+      if model.game.status() == :aligned { model = opened(model.place) }
+    }
   }
 }
 
@@ -59,6 +63,7 @@ test "whatever the player does, the page shows the game that they should have" {
     make_moves(tab, edit model.game, edit rng)
     if rng.below(2) == 0 { wait(2s) }
     take_step(tab, edit model, step)
+    if rng.below(3) == 0 { take_step(tab, edit model, :reload) }
     wait(2s)
     turbines = model.game.farm.turbines
     expect tab.texts(css("h2")) == [words.title(model.place)]
