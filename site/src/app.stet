@@ -21,6 +21,9 @@ claim never uses Game.crank except [play.make, play.recall]
 claim before play.save_score(won) { won.place == play.place and won.game == play.game }
 claim never uses Storage.set except [play.save_score, play.keep, MuteButton]
 
+// It keeps only the game that's on show, under that game's farm.
+claim before play.keep(_, shown) { shown.place == play.place and shown.game == play.game }
+
 // It tries to save only when there's a score to keep, so it never warns of losing one that wasn't.
 claim before play.save_score(won) { won.place is :stop(_) and won.game.status() == :aligned }
 

@@ -131,15 +131,24 @@ fn recall() -> Visit {
   resume(@addressed, @asked_for, json.try_decode<Kept>(Storage.get(:tab, game_key) else ""))
 }
 
-live to_keep = Kept.of(@visit, @asked_for)
-
 task keep_game {
-  restart on @to_keep
+  restart on @visit, @asked_for
 
-  keep(@to_keep)
+  keep(@asked_for, @visit)
 }
 
 // If the game can't be stored, the one that was has to go, or a reload would go back to it.
-fn keep(latest: Kept) {
-  if not Storage.set(:tab, game_key, json.encode(latest)) { _ = Storage.set(:tab, game_key, none) }
+fn keep(shown_at: Str, shown: Visit) {
+  claim before Storage.set(area, key, written) {
+    area == :tab
+      and key == game_key
+      and if written is some(text) { json.spells(text, Kept.of(shown, shown_at)) }
+  }
+
+  claim after Storage.set(_, _, written) returned false {
+    written is none or Storage.set(value: none) called
+  }
+
+  latest = json.encode(Kept.of(shown, shown_at))
+  if not Storage.set(:tab, game_key, latest) { _ = Storage.set(:tab, game_key, none) }
 }

@@ -15,6 +15,8 @@ pub type Game {
   claim every crank in @cranks { @puzzle.start.has(crank) }
   // Nobody moves after the squall has arrived.
   claim @cranks.size <= @puzzle.moves_allowed()
+  // Nor after the farm has been aligned.
+  claim every made in 0..@cranks.size { not played(@puzzle.start, @cranks[..made]).is_aligned() }
 
 pub fn Game.new(puzzle: Puzzle) -> Game {
   claim result.puzzle == puzzle and result.cranks.is_empty()

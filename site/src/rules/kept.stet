@@ -1,7 +1,8 @@
 // What a tab keeps of its game, so that a reload can bring it back.
 import json { Json }
 import ./farm { Crank }
-import ./place { Place, is_stray }
+import ./game { Game }
+import ./place { Place, code_reads_back, is_stray }
 import ./visit { Visit }
 
 // `farm` is the code of the game's farm, and `asked_for` is what the address had for one. Only the
@@ -11,6 +12,13 @@ pub Kept is Json { is_saved = true }
 
 // A game that's been won is kept as a fresh one.
 pub fn Kept.of(visit: Visit, asked_for: Str) -> Kept {
+  claim result.farm == visit.place.code() and result.asked_for == asked_for
+  claim if visit.game.status() == :aligned {
+    result.cranks.is_empty()
+  } else {
+    result.cranks == visit.game.cranks
+  }
+
   cranks = if visit.game.status() == :aligned { [] } else { visit.game.cranks }
   Kept { farm: visit.place.code(), asked_for, cranks }
 }
@@ -23,6 +31,26 @@ fn Kept.is_for(self, place: Place, asked_for: Str) -> Bool {
 // The game that was kept, if it's an unwon one that the rules allow at this place, or else a fresh
 // one.
 pub fn resume(place: Place, asked_for: Str, kept: Kept?) -> Visit {
+  claim result.place == place and result.hint is none
+
+  // It makes up no move, and never hands over a win.
+  claim result.game.cranks.is_empty()
+    or (kept is some(found)
+      and found.is_for(place, asked_for)
+      and found.cranks == result.game.cranks
+      and result.game.status() != :aligned)
+
+  // Every game that could have been left here does come back.
+  claim every left: Visit {
+    if left.place == place
+        and left.game.status() != :aligned
+        and kept is some(found)
+        and found.is_for(place, asked_for)
+        and found.cranks == left.game.cranks {
+      result.game == left.game
+    }
+  }
+
   fresh = Visit(place)
   found = kept else return fresh
   if not found.is_for(place, asked_for) { return fresh }
@@ -32,4 +60,28 @@ pub fn resume(place: Place, asked_for: Str, kept: Kept?) -> Visit {
   }
 
   if visit.game.status() == :aligned { fresh } else { visit }
+}
+
+// What the page starts with at `place`, if it had last kept `left`.
+spec fn reopened(left: Visit, left_at: Str, place: Place, asked_for: Str) -> Game {
+  resume(place, asked_for, Kept.of(left, left_at)).game
+}
+
+// A reload neither gives nor costs a move, unless the game was won.
+pub proof fn reload_keeps_the_game(left: Visit, asked_for: Str) {
+  claim json.try_decode<Kept>(json.encode(Kept.of(left, asked_for))) == Kept.of(left, asked_for)
+  claim if left.game.status() == :aligned {
+    reopened(left, asked_for, left.place, asked_for).cranks.is_empty()
+  } else {
+    reopened(left, asked_for, left.place, asked_for) == left.game
+  }
+}
+
+// No game turns up on another farm, or hides the notice of a new address.
+pub proof fn game_stays_behind(left: Visit, left_at: Str, place: Place, asked_for: Str) {
+  require place != left.place or (is_stray(asked_for) and asked_for != left_at)
+  claim reopened(left, left_at, place, asked_for).cranks.is_empty()
+
+  code_reads_back(place)
+  code_reads_back(left.place)
 }
