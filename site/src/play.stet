@@ -137,6 +137,19 @@ task keep_game {
   keep(@asked_for, @visit)
 }
 
+// A browser may freeze a page that's left, and bring it back for Back with its game still in it. If
+// another page has used the tab since, this one opens as it would after a reload.
+task catch_up_on_return {
+  loop {
+    await Window.wait_for(["pagehide"])
+    left = Storage.get(:tab, game_key)
+    await Window.wait_for(["pageshow"])
+    if Storage.get(:tab, game_key) == left { continue }
+    begin(recall())
+    keep(@asked_for, @visit)
+  }
+}
+
 // If the game can't be stored, the one that was has to go, or a reload would go back to it.
 fn keep(shown_at: Str, shown: Visit) {
   claim before Storage.set(area, key, written) {

@@ -1,0 +1,60 @@
+#!/usr/bin/env python3
+"""Goes Back to a page that Chromium has kept frozen, game and all."""
+import os, pathlib, sys
+
+import chromium
+
+
+class Tab(chromium.Tab):
+    def back(self):
+        history = self.call("Page.getNavigationHistory")
+        earlier = history["entries"][history["currentIndex"] - 1]
+        arrival = self.navigate("Page.navigateToHistoryEntry", entryId=earlier["id"])
+        if arrival != "BackForwardCacheRestore":
+            pathlib.Path(os.environ["SKIP_FILE"]).write_text("Chromium didn't keep the page")
+            sys.exit(0)
+
+    def crank(self):
+        """The first click previews, and the second cranks."""
+        for _ in range(2):
+            self.read("document.getElementById('crank-4-left').click()")
+
+    def expect_moves(self, moves):
+        """The page shows this many moves, and still does after a reload."""
+        shown = "Number(document.querySelectorAll('dd')[1].innerText)"
+        before = self.read(shown)
+        self.load("Page.reload")
+        after = self.read(shown)
+        assert before == after == moves, f"{before} moves, and {after} after a reload, not {moves}"
+
+
+def check(tab):
+    # Another farm drops the game.
+    tab.visit("farm=12")
+    tab.crank()
+    tab.visit("farm=3")
+    tab.back()
+    tab.expect_moves(0)
+
+    # So does going Back to another farm, even if nothing has been played there.
+    tab.visit("farm=4")
+    tab.crank()
+    tab.back()
+    tab.visit("farm=4")
+    tab.expect_moves(0)
+
+    # A move that was made on the same farm, at another address, counts here too.
+    tab.visit("farm=12")
+    tab.crank()
+    tab.visit("farm=012")
+    tab.crank()
+    tab.back()
+    tab.expect_moves(2)
+
+    # A page that isn't a farm drops nothing.
+    tab.navigate("Page.navigate", url=f"{tab.address}/icon.svg")
+    tab.back()
+    tab.expect_moves(2)
+
+
+chromium.run(Tab, check)
