@@ -1,8 +1,11 @@
 // These read the canvas back, pixel by pixel.
 import test_tabs { BrowserTab, css, wait }
-import ./picture/camera { spot_of }
+import ./picture/camera { spot_of, tilt }
+import ./picture/motion { yaw_of }
 import ./player { crank, open, report }
+import ./rules/farm { Crank, Farm }
 import ./rules/tour
+import ./rules/wild
 
 with test_tabs
 
@@ -24,12 +27,16 @@ fn open_still(address: Str) -> BrowserTab {
   tab
 }
 
+fn lens_on(tab: BrowserTab, farm: Farm) -> Camera {
+  box = tab.bounding_box(css(".field"))
+  Camera(farm.pads(), Frame { left: box.x, top: box.y, width: box.width, height: box.height })
+}
+
 // The point that's `across` and `down` from a turbine's foot, in the camera's units.
 fn point_near(tab: BrowserTab, stop: Int, turbine: Int, across: F64, down: F64) -> Point {
-  box = tab.bounding_box(css(".field"))
-  layout = tour.stops[stop].puzzle().start.pads()
-  lens = Camera(layout, Frame { left: box.x, top: box.y, width: box.width, height: box.height })
-  foot = spot_of(layout[turbine])
+  start = tour.stops[stop].puzzle().start
+  lens = lens_on(tab, start)
+  foot = spot_of(start.turbines[turbine].pad)
   lens.project(foot) + Point { x: across, y: down } * lens.scale(foot.row)
 }
 
@@ -41,6 +48,10 @@ fn color_near(tab: BrowserTab, stop: Int, turbine: Int, across: F64, down: F64) 
 
 fn paint_near(tab: BrowserTab, stop: Int, turbine: Int, across: F64, down: F64) -> Str {
   (r, g, b) = color_near(tab, stop, turbine, across, down)
+  paint_of(r, g, b)
+}
+
+fn paint_of(r: Int, g: Int, b: Int) -> Str {
   for (name, paint) in paints {
     if (r - paint.0).abs() + (g - paint.1).abs() + (b - paint.2).abs() < 60 { return name }
   }
@@ -50,7 +61,7 @@ fn paint_near(tab: BrowserTab, stop: Int, turbine: Int, across: F64, down: F64) 
 
 // The color of the disc behind each turbine's letter.
 fn badges(tab: BrowserTab, stop: Int) -> List<Str> {
-  List.filled_by(tab.count(css(".pair")), turbine => paint_near(tab, stop, turbine, -0.066, 0.171))
+  List.filled_by(tab.count(css(".pair")), turbine => paint_near(tab, stop, turbine, -0.066, 0.289))
 }
 
 test "a dial's needle points the way that its turbine faces" {
@@ -68,6 +79,43 @@ test "a dial's needle points the way that its turbine faces" {
     and paint_near(tab, 0, 5, -0.07, 0.0) == "mint"
   expect paint_near(tab, 0, 6, -0.13, -0.08) == "slate"
     and paint_near(tab, 0, 6, -0.19, 0.0) == "coral"
+}
+
+// Looks at each notch of each dial. One should show the needle, and the rest the dial's bare face,
+// apart from the one that's behind the tower.
+fn misread_notches(tab: BrowserTab, farm: Farm) -> List<Text> {
+  lens = lens_on(tab, farm)
+  var found = List<Text>()
+  for i, turbine in farm.turbines {
+    foot = spot_of(turbine.pad)
+    needle = if turbine.facing == 0 { "mint" } else { "coral" }
+    for notch in 0..8 {
+      if notch == 0 and turbine.facing != 0 { continue }
+      direction = Point { x: yaw_of(notch).sin(), y: -yaw_of(notch).cos() * tilt }
+      point = lens.project(foot) + direction * 0.19 * lens.scale(foot.row)
+      color = tab.color_at(css("canvas"), point.x, point.y)
+      seen = paint_of(color.r, color.g, color.b)
+      expected = if notch == turbine.facing { needle } else { "slate" }
+      if seen != expected { found.push("turbine {i}, notch {notch}: {seen}") }
+    }
+  }
+
+  found
+}
+
+test "no blade or letter hides a dial of Tempest 88 on a phone, whichever way its needle points" {
+  set_time_limit(3m)
+  crank_of_c = Crank { turbine: 2, side: each(:left, :right) }
+  tab = open("/?farm=tempest-88")
+  tab.resize(360, 640, pixel_ratio: 2.0)
+  var farm = wild.generate(:tempest, 88).start
+  for _ in 0..5 {
+    tab.hover(css("h1"))
+    wait(1s)
+    expect misread_notches(tab, farm) == []
+    crank(tab, ["C {crank_of_c.side.name}"])
+    farm = farm.after(crank_of_c)
+  }
 }
 
 test "the preview marks the turbines that it names, each in the color of its swing" {

@@ -8,6 +8,7 @@ import ./motion { yaw_of }
 import ./wakes { color_of }
 
 const radius = 0.3
+const needle_length = radius * 1.12
 
 const ink = "#16303c"
 const paper = "#fbf8ef"
@@ -19,7 +20,7 @@ pub fn color_for(facing: Facing) -> Str {
 // The point of the ground that's this far from the foot, in the direction of this yaw.
 fn toward(yaw: F64, distance: F64) -> Point { at(yaw.sin(), -yaw.cos() * tilt) * distance }
 
-pub fn draw(pen: Pen, yaw: F64, color: Str) {
+pub fn draw_face(pen: Pen, color: Str) {
   fill_oval(pen, at(0.0, 0.025), radius, radius * tilt, ink)
   fill_oval(pen, at(0.0, 0.0), radius, radius * tilt, "#28495a")
   pen.line_width = 0.018
@@ -28,12 +29,17 @@ pub fn draw(pen: Pen, yaw: F64, color: Str) {
   for notch in 0..notches {
     fill_disc(pen, toward(yaw_of(notch), radius * 0.84), 0.011, "rgb(255 255 255 / 0.55)")
   }
+}
 
-  fill_shape(pen, needle(yaw), color)
+// Its dark edge sets it off from the tower, the rim and any tail that's next to it.
+pub fn draw_needle(pen: Pen, yaw: F64, color: Str) {
+  shape = needle(yaw)
+  stroke_line(pen, shape + shape[..1], 0.04, ink)
+  fill_shape(pen, shape, color)
 }
 
 fn needle(yaw: F64) -> List<Point> {
-  [toward(yaw, radius * 1.12), toward(yaw + 0.62 * pi, 0.115), toward(yaw - 0.62 * pi, 0.115)]
+  [toward(yaw, needle_length), toward(yaw + 0.62 * pi, 0.115), toward(yaw - 0.62 * pi, 0.115)]
 }
 
 // Shows a swing that's to come, with a ring, and the outline of the needle where it will end.
@@ -66,11 +72,13 @@ pub fn draw_standoff(pen: Pen) {
   stroke_line(pen, [middle - at(0.0, 0.05), middle + at(0.0, 0.05)], 0.018, paper)
 }
 
-// Text is drawn in pixels and not in units, since browsers round very small fonts.
+// The letter hangs below the dial, clear of a needle that points at it. Text is drawn in pixels and
+// not in units, since browsers round very small fonts.
 pub fn draw_name(pen: Pen, name: Str, foot: Point, scale: F64, swing: Side?) {
   size = max(scale * 0.125, 11.0)
-  center = foot + at(0.0, radius * tilt * scale * 0.95)
-  fill_disc(pen, center, size * 0.7, swing.map(side => color_of(side).css()) else paper)
+  badge_radius = size * 0.7
+  center = foot + at(0.0, needle_length * tilt * scale + badge_radius)
+  fill_disc(pen, center, badge_radius, swing.map(side => color_of(side).css()) else paper)
   pen.font = "700 {size.round()}px system-ui, sans-serif"
   pen.text_align = :center
   pen.text_baseline = :middle

@@ -35,8 +35,8 @@ pub fn Scene.paint(self, pen: Pen, size: Point, motion: Motion) {
 
   @island.draw_lanterns(pen, @camera, motion.weather.power)
   @draw_wakes(pen, motion.seconds)
-  @draw_dials(pen, motion)
   @draw_turbines(pen, motion)
+  @draw_needles(pen, motion)
   @draw_labels(pen)
   squall.draw_rain(pen, size, motion.weather.rain, motion.seconds)
 }
@@ -49,23 +49,27 @@ fn Scene.draw_distance(self, pen: Pen, size: Point, motion: Motion) {
   squall.draw_cloud(pen, upwind, max(size.x, 560.0), weather, motion.seconds)
 }
 
-fn Scene.draw_dials(self, pen: Pen, motion: Motion) {
-  for i, head in motion.heads {
+// The nearest are drawn first, so that their blades and tails pass behind the dials upwind of them.
+fn Scene.draw_turbines(self, pen: Pen, motion: Motion) {
+  for i in 0..@turbines.size { @at_turbine(pen, i, () => turbine.draw_shadow(pen)) }
+  for i in reverse 0..@turbines.size {
     @at_turbine(pen, i, () => {
-      turbine.draw_shadow(pen)
-      dial.draw(pen, head.yaw, @color(i))
-      if @foreseen(i) is some(it) and it.effect.swing() is some(side) {
-        dial.draw_swing(pen, it.facing, side)
-      }
+      dial.draw_face(pen, @color(i))
+      turbine.draw_halo(pen, motion.weather.power)
+      turbine.draw(pen, motion.shaken(i), @color(i))
     })
   }
 }
 
-fn Scene.draw_turbines(self, pen: Pen, motion: Motion) {
-  for i in 0..@turbines.size {
+// A needle goes over its own tower, and over the preview of its swing.
+fn Scene.draw_needles(self, pen: Pen, motion: Motion) {
+  for i, head in motion.heads {
     @at_turbine(pen, i, () => {
-      turbine.draw_halo(pen, motion.weather.power)
-      turbine.draw(pen, motion.shaken(i), @color(i))
+      if @foreseen(i) is some(it) and it.effect.swing() is some(side) {
+        dial.draw_swing(pen, it.facing, side)
+      }
+
+      dial.draw_needle(pen, head.yaw, @color(i))
     })
   }
 }
