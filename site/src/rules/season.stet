@@ -1,4 +1,5 @@
 // A storm season: seven wild farms, five spares and one try.
+import json { Json }
 import ./farm { Crank }
 import ./place { Place }
 import ./visit { Visit }
@@ -22,6 +23,7 @@ fn farm_of(number: SeasonNumber, index: Int) -> Place {
 
 // All that a player can do in a season. Going on from the last farm finishes it.
 pub type Step = crank(Crank) | undo | restart | hint | go_on
+pub Step is Json
 
 pub fn Step.cost(self) -> Int {
   if self is :undo | :restart | :hint { 1 } else { 0 }

@@ -1,0 +1,115 @@
+// What the browser keeps of a season, and which of the kept ones Farms offers.
+import json { Json }
+import ./season { Season, SeasonNumber, Step, season_count }
+
+pub data Standing { stars: Int, spares: Int }
+
+// The rules play the steps again, so only a season that could have been played comes back.
+pub data Diary {
+  number: SeasonNumber,
+  steps: List<Step>,
+  // A finished season's result. With it, the best is found without playing every season back.
+  ending: Standing?,
+  // The season that was played last has the highest.
+  turn: Int,
+}
+
+pub Diary is Json { is_saved = true }
+
+pub fn Diary.of(season: Season, turn: Int) -> Diary {
+  Diary { number: season.number, steps: season.steps, ending: ending_of(season), turn }
+}
+
+fn ending_of(season: Season) -> Standing? {
+  if season.is_finished() {
+    Standing { stars: season.stars(), spares: season.spares }
+  } else {
+    none
+  }
+}
+
+// Gives none if the rules refuse a step, or come to another ending.
+pub fn Diary.played_back(self) -> Season? {
+  claim if result is some(season) { Diary.of(season, @turn) == self }
+
+  var season = Season(@number)
+  for step in @steps {
+    if not season.apply(step) { return none }
+  }
+
+  if ending_of(season) == @ending { season } else { none }
+}
+
+// A diary that's filed under another season's number is damaged too.
+pub fn Diary.read(text: Str, number: SeasonNumber) -> Diary? {
+  claim if result is some(diary) { diary.number == number }
+
+  diary = try json.try_decode<Diary>(text)
+  if diary.number == number { diary } else { none }
+}
+
+// The season that the text tells of, or else a fresh one.
+pub fn resume(number: SeasonNumber, text: Str) -> Season {
+  claim result.number == number and result.visit.hint is none
+  claim result.steps.is_empty() or Diary.read(text, number)?.steps == result.steps
+
+  diary = Diary.read(text, number) else return Season(number)
+  diary.played_back() else Season(number)
+}
+
+// The last of these that could have been played.
+fn last_lawful(diaries: [Diary]) -> Season? {
+  for diary in reverse diaries {
+    if diary.played_back() is some(season) { return season }
+  }
+
+  none
+}
+
+// The finished season with most stars, and then most spares left.
+pub fn best(diaries: [Diary]) -> Season? {
+  claim if result is some(top) {
+    top.is_finished() and any diary in diaries { diary.played_back() == top }
+  }
+
+  claim every diary in diaries {
+    if diary.played_back() is some(other) and other.is_finished() {
+      result is some(top) and (top.stars(), top.spares) >= (other.stars(), other.spares)
+    }
+  }
+
+  finished = diaries.filter(it => it.ending is not none)
+  last_lawful(
+    finished.sorted_by(it => (it.ending?.stars else 0, it.ending?.spares else 0, it.turn))
+  )
+}
+
+pub fn last_unfinished(diaries: [Diary]) -> Season? {
+  claim if result is some(last) { not last.is_finished() }
+
+  last_lawful(diaries.filter(it => it.ending is none).sorted_by(it => it.turn))
+}
+
+// Only an edit by hand can use up the turns, and then seasons share the last.
+pub fn next_turn(diaries: [Diary]) -> Int {
+  last = diaries.map(it => it.turn).max() else 0
+  last.checked_add(1) else last
+}
+
+// The first number from `drawn` on that isn't taken, going round after the last.
+pub fn first_free(drawn: SeasonNumber, taken: Set<SeasonNumber>) -> SeasonNumber? {
+  claim if result is some(number) { not taken.has(number) }
+  claim if result is none {
+    every number: SeasonNumber { taken.has(number) }
+  }
+
+  for number in drawn..season_count {
+    if not taken.has(number) { return number }
+  }
+
+  for number in 0..drawn {
+    if not taken.has(number) { return number }
+  }
+
+  none
+}
