@@ -9,7 +9,7 @@ import ./verdict { StarRow }
 
 pub view Chart(on.close) {
   fn choose(place: Place) {
-    play.go_to(place)
+    play.go_to(:farm(place))
     on.close()
   }
 

@@ -7,8 +7,13 @@ import ./words
 pub view Panel() {
   <section class="panel glass" aria-label="This farm">
     <hgroup>
-      <p>{words.subtitle(play.place)}</p>
-      <h2>{words.title(play.place)}</h2>
+      if play.season is some(season) {
+        <p>{words.progress(season)}</p>
+        <h2>"Season {season.number}"</h2>
+      } else {
+        <p>{words.subtitle(play.place)}</p>
+        <h2>{words.title(play.place)}</h2>
+      }
     </hgroup>
     <dl>
       <div><dt>"Facing the storm"</dt><dd>{words.tally(play.turbines)}</dd></div>

@@ -2,13 +2,16 @@
 import json
 import router
 import storage
+import ./rules/destination { Destination, is_stray }
 import ./rules/farm { Crank }
 import ./rules/kept { Kept, resume }
 import ./rules/logbook { Logbook }
-import ./rules/place { Place, is_stray }
+import ./rules/place { Place }
 import ./rules/replay { Replay }
+import ./rules/season { Season, Step }
 import ./rules/visit { Visit }
 import ./rules/wild { Seed }
+import ./shelf
 
 live saved = storage.slot("logbook", Logbook())
 pub live logbook = @saved.value
@@ -17,9 +20,19 @@ pub live logbook = @saved.value
 // the one that the player had got to when the page opened.
 var home = @logbook.resume_at()
 live asked_for = router.query("farm") else ""
-live addressed = Place.from_code(@asked_for) else @home
+live addressed = Destination.from_code(@asked_for) else Destination.farm(@home)
 
-var visit = recall()
+type Outing = farm(Visit) | season(Season)
+
+var outing = recall()
+pub live season: Season? = if @outing is :season(open) { open } else { none }
+
+live visit = match @outing {
+  :farm(open) => open
+  :season(open) => open.visit
+}
+
+live opened: Destination = if @season is some(open) { :season(open.number) } else { :farm(@place) }
 pub live place = @visit.place
 pub live game = @visit.game
 pub live hint = @visit.hint
@@ -75,28 +88,54 @@ pub fn press(crank: Crank, is_by_tip: Bool) {
 // The page's claims let these two off, so each should do no more than this.
 fn make(crank: Crank) -> Bool {
   claim before Visit.crank(_, made) { made == crank }
-  claim Visit.crank.calls.size == 1
+  claim Visit.crank.calls.size <= 1 and if result { Visit.crank.calls.size == 1 }
 
-  @visit.crank(crank)
+  if edit @outing is :farm(open) { open.crank(crank) } else { take_step(:crank(crank)) }
 }
 
 fn save_score(won: Visit) { @saved.change(it => it.record(won)) }
 
 pub fn ask_for_hint() {
   if not @can_move { return }
-  @visit.ask_for_hint()
+  if edit @outing is :farm(open) { open.ask_for_hint() } else { _ = take_step(:hint) }
+  if edit @outing is :season(open) { open.show_paid_hint() }
   @aim = none
 }
 
 pub fn undo() {
-  @visit.undo()
+  if edit @outing is :farm(open) { open.undo() } else if not take_step(:undo) { return }
   @replay = none
 }
 
 pub fn restart() {
-  @visit.restart()
+  if edit @outing is :farm(open) { open.restart() } else if not take_step(:restart) { return }
   @replay = none
 }
+
+// Every step of a season is taken here, and stored at once. Returns false if it isn't taken. A tab
+// that has fallen behind only catches up, since the press was meant for another position.
+fn take_step(step: Step) -> Bool {
+  if catch_up() { return false }
+  var next = @season else return false
+  if not next.apply(step) { return false }
+  shelf.store(next)
+  @outing = :season(next)
+  true
+}
+
+// Takes up the open season as it's kept, and returns whether that was news.
+fn catch_up() -> Bool {
+  shown = @season else return false
+
+  // Comparing the steps first saves playing them all back at each press.
+  if shelf.diary_of(shown.number)?.steps == shown.steps { return false }
+  latest = shelf.fetch(shown.number)
+  if latest.steps == shown.steps { return false }
+  begin(:season(latest))
+  true
+}
+
+live other_tabs = storage.watch(shelf.key_prefix, on.outside_change: _ = catch_up())
 
 pub fn advance(seconds: F64) {
   if edit @replay is some(replay) { replay.advance(seconds) }
@@ -104,38 +143,60 @@ pub fn advance(seconds: F64) {
 }
 
 // Going to the farm that's open starts it afresh if its game is over, even during its last cascade.
-pub fn go_to(destination: Place) {
-  if destination == @place and @game.status() != :playing { begin(Visit(destination)) }
+// Going to the season that's open does nothing.
+pub fn go_to(destination: Destination) {
+  if destination == @opened {
+    if @season is not none { return }
+    if @game.status() != :playing { begin(:farm(Visit(@place))) }
+  }
+
   router.push("?farm={destination.code()}")
 }
 
 pub fn new_seed() -> Seed { Random.below(wild.seed_count) }
 
-pub fn go_on() { go_to(@place.next(new_seed())) }
+pub fn go_on() {
+  if @season is none { return go_to(:farm(@place.next(new_seed()))) }
+  if take_step(:go_on) { @aim = none }
+}
 
 task follow_address {
   restart on @addressed
 
-  if @addressed != @place { begin(Visit(@addressed)) }
+  if @addressed == @opened { return }
+  match @addressed {
+    :farm(named) => begin(:farm(Visit(named)))
+    :season(number) => begin(:season(shelf.fetch(number)))
+  }
 }
 
-fn begin(next: Visit) {
-  @visit = next
+fn begin(next: Outing) {
+  @outing = next
   @aim = none
   @replay = none
 }
 
 const game_key = "game"
 
-fn recall() -> Visit {
-  resume(@addressed, @asked_for, json.try_decode<Kept>(Storage.get(:tab, game_key) else ""))
+fn recall() -> Outing {
+  left = json.try_decode<Kept>(Storage.get(:tab, game_key) else "")
+  match @addressed {
+    :farm(named) => :farm(resume(named, @asked_for, left))
+    :season(number) => :season(shelf.fetch(number))
+  }
 }
 
 task keep_game {
-  restart on @visit, @asked_for
+  restart on @outing, @asked_for
 
-  keep(@asked_for, @visit)
+  keep_or_drop()
 }
+
+fn keep_or_drop() {
+  if @season is none { keep(@asked_for, @visit) } else { drop_game() }
+}
+
+fn drop_game() { _ = Storage.set(:tab, game_key, none) }
 
 // A browser may freeze a page that's left, and bring it back for Back with its game still in it. If
 // another page has used the tab since, this one opens as it would after a reload.
@@ -144,9 +205,10 @@ task catch_up_on_return {
     await Window.wait_for(["pagehide"])
     left = Storage.get(:tab, game_key)
     await Window.wait_for(["pageshow"])
+    _ = catch_up()
     if Storage.get(:tab, game_key) == left { continue }
     begin(recall())
-    keep(@asked_for, @visit)
+    keep_or_drop()
   }
 }
 

@@ -1,10 +1,8 @@
-import test_tabs { BrowserTab, css, role, wait }
-import ./player { countdown, crank, facings, figures, has_notice, open, report }
+import test_tabs { css, role, wait }
+import ./player { countdown, crank, facings, figures, has_notice, heading, open, report }
 import ./words
 
 with test_tabs
-
-fn heading(tab: BrowserTab) -> List<Text> { tab.texts(css(".panel hgroup > *")) }
 
 test "Next farm goes on to the second, and Back returns to a fresh first" {
   tab = open("/")

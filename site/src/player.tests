@@ -30,6 +30,8 @@ pub fn choose(tab: BrowserTab, tile: Str) {
   tab.click(css(".tile strong", text: tile))
 }
 
+pub fn heading(tab: BrowserTab) -> List<Text> { tab.texts(css(".panel hgroup > *")) }
+
 // How many turbines face the storm, the moves made, and par.
 pub fn figures(tab: BrowserTab) -> List<Text> { tab.texts(css("dd")) }
 
@@ -40,6 +42,8 @@ pub fn facings(tab: BrowserTab) -> List<Text> {
 pub fn report(tab: BrowserTab) -> Text { tab.texts(css(".report")).join("") }
 
 pub fn countdown(tab: BrowserTab) -> Text { tab.texts(css(".countdown")).join("") }
+
+pub fn is_warning(tab: BrowserTab) -> Bool { tab.has_text(css("body"), "couldn't be saved") }
 
 pub const notice = "That address names no farm, so here is the tour."
 

@@ -1,10 +1,10 @@
 // A tab keeps its game through a reload.
-import test_tabs { BrowserTab, css, open_blank_tab, wait }
-import ./player { choose, countdown, crank, facings, figures, has_notice, open, reload, report }
+import test_tabs { css, open_blank_tab, wait }
+import ./player {
+  choose, countdown, crank, facings, figures, has_notice, is_warning, open, reload, report,
+}
 
 with test_tabs
-
-fn is_warning(tab: BrowserTab) -> Bool { tab.has_text(css("body"), "couldn't be saved") }
 
 test "a game comes back from the middle of a cascade, and can be undone and won" {
   set_time_limit(3m)

@@ -3,6 +3,7 @@ import ./rules/compass { Facing, notches_between, side_faced, stormward }
 import ./rules/farm { Crank, Turbine }
 import ./rules/game { Preview, Status }
 import ./rules/place { Place }
+import ./rules/season { Season, farm_count }
 import ./rules/solver { Hint }
 import ./rules/tour { stops }
 
@@ -79,6 +80,10 @@ pub fn title(place: Place) -> Text {
 
 pub fn subtitle(place: Place) -> Text {
   if place is :stop(index) { "Farm {index + 1} of {stops.size}" } else { "Wild farm" }
+}
+
+pub fn progress(season: Season) -> Text {
+  if season.is_finished() { "Finished" } else { "Farm {season.scores.size + 1} of {farm_count}" }
 }
 
 pub fn lesson(place: Place) -> Text {

@@ -1,8 +1,9 @@
 // What a tab keeps of its game, so that a reload can bring it back.
 import json { Json }
+import ./destination { is_stray }
 import ./farm { Crank }
 import ./game { Game }
-import ./place { Place, code_reads_back, is_stray }
+import ./place { Place, code_reads_back }
 import ./visit { Visit }
 
 // `farm` is the code of the game's farm, and `asked_for` is what the address had for one. Only the

@@ -48,9 +48,6 @@ pub fn Place.from_code(code: Str) -> Place? {
   if 1 <= number <= tour.stop_count { :stop(number - 1) } else { none }
 }
 
-// Whether an address asks for a farm that there isn't. An empty code doesn't ask for one.
-pub fn is_stray(code: Str) -> Bool { not code.is_empty() and Place.from_code(code) is none }
-
 // The tour's next farm, or else a wild one with this seed.
 pub fn Place.next(self, seed: Seed) -> Place {
   match self {

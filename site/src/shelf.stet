@@ -1,0 +1,55 @@
+// The seasons that the browser keeps. Each has a key of its own, so that damage to one, or a tab
+// that's playing it, can't touch another.
+import json
+import storage
+import ./rules/diary { Diary }
+import ./rules/season { Season, SeasonNumber }
+
+pub const key_prefix = "season/"
+
+fn key_of(number: SeasonNumber) -> Text { "{key_prefix}{number}" }
+
+// A text that couldn't be stored stands in for the one that it was to replace, while that's there.
+data Unstored { text: Text, in_place_of: Text? }
+
+var unstored = Map<Text, Unstored>()
+
+// Only a slot can give the warning that the logbook does, and a slot's key is fixed. So a text that
+// has found no room is offered to this one, where it needs more. Nothing reads it.
+live overflow = storage.slot("unstored_season", Text(""))
+
+fn stand_in(key: Str) -> Text? {
+  held = try @unstored.get(key)
+  if held.in_place_of == Storage.get(:local, key) { held.text } else { none }
+}
+
+fn text_at(key: Str) -> Text { stand_in(key) else (Storage.get(:local, key) else "") }
+
+pub fn diary_of(number: SeasonNumber) -> Diary? { Diary.read(text_at(key_of(number)), number) }
+
+pub fn fetch(number: SeasonNumber) -> Season { diary.resume(number, text_at(key_of(number))) }
+
+pub fn played() -> Set<SeasonNumber> {
+  keys = Storage.keys(:local) + @unstored.keys()
+  Set.of(keys.filter_map(key => SeasonNumber.of(try (try key.strip_prefix(key_prefix)).to_int())))
+}
+
+pub fn diaries() -> List<Diary> {
+  var found = List<Diary>()
+  for number in played() {
+    if diary_of(number) is some(kept) { found.push(kept) }
+  }
+
+  found
+}
+
+pub fn store(season: Season) {
+  (key, text) = (key_of(season.number), json.encode(Diary.of(season, diary.next_turn(diaries()))))
+  if Storage.set(:local, key, text) {
+    _ = @unstored.swap_remove(key)
+    return
+  }
+
+  if stand_in(key) is none { @overflow.set(text) }
+  @unstored[key] = Unstored { text, in_place_of: Storage.get(:local, key) }
+}
