@@ -45,6 +45,8 @@ var listener = shortcuts.Listener()
 
 fn hear_key(event: KeyEvent) {
   match @listener.press(event, commands) {
+    // A key that's held down mustn't run through a season's spares.
+    some(:undo | :restart | :hint) if event.repeat and play.season is not none => {}
     some(:undo) => play.undo()
     some(:restart) => play.restart()
     some(:hint) => play.ask_for_hint()

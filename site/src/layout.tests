@@ -1,6 +1,8 @@
 // Whatever the cards say, all of it can be read without scrolling, in windows of every shape.
 import test_tabs { BoundingBox, BrowserTab, css, open_blank_tab, wait }
-import ./player { has_notice, report }
+import ./player { has_notice, report, shelve }
+import ./rules/farm { Crank }
+import ./rules/seasons_played { scoring }
 
 with test_tabs
 
@@ -25,7 +27,7 @@ fn is_inside(inner: BoundingBox, outer: BoundingBox) -> Bool {
 const contents = [
   ("main", ".glass, .countdown"),
   ("main > header", "h1, nav button"),
-  (".panel", "hgroup, dl > div, .report, .tools button"),
+  (".panel", "hgroup, dl > div, .report, .tools > *"),
 ]
 
 fn faults(tab: BrowserTab) -> List<Text> {
@@ -42,6 +44,8 @@ fn faults(tab: BrowserTab) -> List<Text> {
   if not tab.bounding_boxes(css(".report > *")).all(words => is_inside(words, box)) {
     found.push(".report overflows")
   }
+
+  if tab.overflows_horizontally(css("hgroup, .report, .tools > *")) { found.push("words spill") }
 
   cards = tab.bounding_boxes(css(".glass, .countdown"))
   if tab.bounding_boxes(css(".pair")).any(pair => cards.any(card => card.overlaps(pair))) {
@@ -118,4 +122,39 @@ test "a hint that it's too late, and then a loss, fit every window" {
   wait(2s)
   expect tab.is_visible("Caught by the squall")
   expect faults_in_any_window(tab) == []
+}
+
+fn fields_in_every_window(tab: BrowserTab) -> List<BoundingBox> {
+  var fields = List<BoundingBox>()
+  for (width, height) in windows {
+    tab.resize(width, height)
+    fields.push(tab.bounding_box(css(".field")))
+  }
+
+  fields
+}
+
+test "all that a season's card says fits every window, and leaves the island as much room" {
+  set_time_limit(5m)
+  tab = open_by_touch("/?farm=tempest-88", [])
+  fields = fields_in_every_window(tab)
+  (hints, moves, button, ending) = each(
+    (0, 0, "", "each cost a spare."),
+    (4, 3, "Hint", "no spares are left."),
+    (0, 6, "", "Use a spare, or go on with no stars."),
+    (0, 6, "Finish season", "7"),
+  )
+
+  var season = scoring(88888, [3, 3, 3, 3, 3, 3], hints: hints)
+  for _ in 0..moves {
+    expect season.apply(:crank(Crank { turbine: 17, side: :left }))
+  }
+
+  shelve(tab, season)
+  tab.resize(360, 640)
+  tab.visit("/?farm=season-88888")
+  if not button.is_empty() { tab.tap(button) }
+  expect report(tab).ends_with(ending)
+  expect faults_in_any_window(tab) == []
+  expect fields_in_every_window(tab) == fields
 }

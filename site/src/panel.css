@@ -98,6 +98,35 @@ dd {
   padding-inline: 0.5rem;
 }
 
+.for-season {
+  gap: 0.35rem;
+}
+
+.for-season button {
+  flex-direction: column;
+  gap: 0;
+  min-width: 0;
+  padding: 0 0.2rem;
+  line-height: 1.1;
+  white-space: normal;
+}
+
+.for-season small {
+  color: inherit;
+  font-size: 0.72rem;
+}
+
+.standing {
+  display: grid;
+  align-content: center;
+  width: 4.4em;
+  margin: 0;
+  color: var(--rightward);
+  font-weight: 600;
+  line-height: 1.2;
+  white-space: nowrap;
+}
+
 /* Under the farm, the card keeps one height whatever it says, so the turbines don't move. */
 @media (max-aspect-ratio: 1/1) {
   .panel {

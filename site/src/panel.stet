@@ -1,8 +1,11 @@
 // The card that says how the farm is doing.
 import icons { Icon }
 import ./play
-import ./verdict { Verdict }
+import ./rules/season { Season, farm_count }
+import ./verdict { SeasonResult, Verdict }
 import ./words
+
+live lesson = if play.season is some(season) { words.season_lesson(season) } else { words.lesson(play.place) }
 
 pub view Panel() {
   <section class="panel glass" aria-label="This farm">
@@ -20,15 +23,17 @@ pub view Panel() {
       <div><dt>"Moves"</dt><dd>{play.game.cranks.size}</dd></div>
       <div><dt>"Par"</dt><dd>{play.game.puzzle.par()}</dd></div>
     </dl>
-    <p class="lesson">{words.lesson(play.place)}</p>
+    <p class="lesson">{@lesson}</p>
     <Report/>
-    <Tools/>
+    if play.season is some(season) { <SeasonTools season={season}/> } else { <Tools/> }
   </section>
 }
 
 view Report() {
   <div class="report" role="status">
-    if play.status != :playing {
+    if play.season is some(season) and season.is_finished() {
+      <SeasonResult season={season}/>
+    } else if play.status != :playing {
       <Verdict/>
     } else if play.previewed is some(crank) {
       <strong class={crank.side.name}>"{words.order(crank)}: "</strong>
@@ -36,7 +41,7 @@ view Report() {
       <span class="for-finger">" Tap again to crank it."</span>
     } else if play.hint is some(hint) {
       <strong>"Hint: "</strong>
-      {words.hint(hint)}
+      {words.hint(hint, play.season?.spares)}
     } else {
       if play.shows_notice {
         // A screen reader doesn't read out what a status holds as the page opens.
@@ -44,7 +49,7 @@ view Report() {
           "That address names no farm, so here is the tour."
         </strong>
       } else {
-        <span class="boxed-lesson">{words.lesson(play.place)}</span>
+        <span class="boxed-lesson">{@lesson}</span>
       }
       <span class="controls for-mouse">
         "Point at either side of a turbine to preview its wakes. Click to crank it."
@@ -72,4 +77,42 @@ view Tools() {
       </button>
     }
   </div>
+}
+
+// The spares and the stars share the tools' row, so the card is no taller than on any other farm.
+view SeasonTools(season: Season) {
+  live can_hint = play.can_move and (season.is_hint_paid or season.allows(:hint))
+
+  <div class="tools for-season">
+    if season.is_finished() {
+      <button class="primary" on.click={play.go_to_new_season()}>"New season"</button>
+    } else {
+      <p class="standing">
+        <span>{season.spares.with_noun("spare", "spares")}</span>
+        <span>{season.stars().with_noun("star", "stars")}</span>
+      </p>
+      <PricedTool label="Undo" disabled={not season.allows(:undo)} on.click={play.undo()}/>
+      <PricedTool label="Restart" disabled={not season.allows(:restart)} on.click={play.restart()}/>
+      if play.status == :playing {
+        <PricedTool
+          label="Hint"
+          is_paid={season.is_hint_paid}
+          aria-disabled={not @can_hint}
+          on.click={play.ask_for_hint()}
+        />
+      } else {
+        // After a loss it doesn't take the focus, or one Enter too many would give the farm up.
+        <button class="primary" autofocus={play.status == :aligned} on.click={play.go_on()}>
+          if season.scores.size + 1 == farm_count { "Finish season" } else { "Next farm" }
+        </button>
+      }
+    }
+  </div>
+}
+
+view PricedTool(label: Literal, is_paid: Bool = false, ...button) {
+  <button aria-label={label} aria-describedby="price-of-{label}" ...>
+    {label}
+    <small id="price-of-{label}">if is_paid { "free" } else { "1 spare" }</small>
+  </button>
 }

@@ -3,12 +3,13 @@ import json
 import router
 import storage
 import ./rules/destination { Destination, is_stray }
+import ./rules/diary { first_free }
 import ./rules/farm { Crank }
 import ./rules/kept { Kept, resume }
 import ./rules/logbook { Logbook }
 import ./rules/place { Place }
 import ./rules/replay { Replay }
-import ./rules/season { Season, Step }
+import ./rules/season { Season, Step, season_count }
 import ./rules/visit { Visit }
 import ./rules/wild { Seed }
 import ./shelf
@@ -154,6 +155,13 @@ pub fn go_to(destination: Destination) {
 }
 
 pub fn new_seed() -> Seed { Random.below(wild.seed_count) }
+
+// It does nothing once every season has been played.
+pub fn go_to_new_season() {
+  var taken = shelf.played()
+  if @season is some(open) { taken.add(open.number) }
+  if first_free(Random.below(season_count), taken) is some(number) { go_to(:season(number)) }
+}
 
 pub fn go_on() {
   if @season is none { return go_to(:farm(@place.next(new_seed()))) }

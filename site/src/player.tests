@@ -1,5 +1,8 @@
 // What the page's tests do and read.
+import json
 import test_tabs { BrowserTab, css, open_blank_tab, wait }
+import ./rules/diary { Diary }
+import ./rules/season { Season }
 
 // Every frame has to be painted, so the tests run at a low rate.
 pub fn open(address: Str) -> BrowserTab {
@@ -14,6 +17,11 @@ pub fn open(address: Str) -> BrowserTab {
 pub fn reload(tab: BrowserTab) {
   tab.reload()
   wait(500ms)
+}
+
+// Stores a season as another tab would.
+pub fn shelve(tab: BrowserTab, season: Season, turn: Int = 1) {
+  tab.store(:local, "season/{season.number}", json.encode(Diary.of(season, turn)))
 }
 
 // Each order is a button's label without its first word, such as "A left".
@@ -34,6 +42,9 @@ pub fn heading(tab: BrowserTab) -> List<Text> { tab.texts(css(".panel hgroup > *
 
 // How many turbines face the storm, the moves made, and par.
 pub fn figures(tab: BrowserTab) -> List<Text> { tab.texts(css("dd")) }
+
+// A season's spares, and its stars so far.
+pub fn standing(tab: BrowserTab) -> Text { tab.texts(css(".standing span")).join(", ") }
 
 pub fn facings(tab: BrowserTab) -> List<Text> {
   List.filled_by(tab.count(css(".pair")), i => tab.name_of(css(".pair:nth-child({i + 1})")))

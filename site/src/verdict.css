@@ -15,6 +15,33 @@ p {
   margin: 0;
 }
 
+.result h3 {
+  font-size: 1rem;
+}
+
+ol {
+  display: flex;
+  gap: 2px;
+  max-width: 26rem;
+  margin: 0;
+  padding: 0;
+  container-type: inline-size;
+}
+
+li {
+  display: grid;
+  flex: 1;
+  justify-items: center;
+  margin: 0;
+  padding-bottom: 0.25rem;
+  border-radius: 0.3rem;
+  background: rgb(4 18 30 / 0.5);
+}
+
+li .stars {
+  font-size: 3.3cqi;
+}
+
 .stars {
   display: inline-flex;
   gap: 0.1em;

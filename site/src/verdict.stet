@@ -1,6 +1,7 @@
-// How a game ended.
+// How a game or a season ended.
 import icons { Icon }
 import ./play
+import ./rules/season { Season }
 import ./words
 
 pub view Verdict() {
@@ -10,8 +11,19 @@ pub view Verdict() {
       <p>{words.score(play.game.cranks.size, play.game.puzzle.par())}</p>
     } else {
       <h3 class="caught">"Caught by the squall"</h3>
-      <p>{words.stragglers(play.game.farm.turbines)}</p>
+      <p>{words.stragglers(play.game.farm.turbines, play.season?.spares)}</p>
     }
+  </div>
+}
+
+pub view SeasonResult(season: Season) {
+  <div class="result">
+    <h3>{words.standing(season)}</h3>
+    <ol>
+      for i, stars in season.scores key i {
+        <li>{i + 1} <StarRow stars={stars}/></li>
+      }
+    </ol>
   </div>
 }
 

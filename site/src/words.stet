@@ -40,10 +40,12 @@ pub fn forecast(preview: Preview) -> Text {
   "{turning} will turn. Wakes cancel at {names(preview.held)}."
 }
 
-pub fn hint(hint: Hint) -> Text {
+// `spares` is none outside a season.
+pub fn hint(hint: Hint, spares: Int?) -> Text {
   match hint {
     :next(crank, 1) => "{order(crank)}, and the whole farm will face the storm."
     :next(crank, moves) => "{order(crank)}. It's the first of {moves} moves that align the farm."
+    :too_late if spares == 0 => "From here the farm can't be aligned in time, and no spares are left."
     :too_late => "From here the farm can't be aligned in time. Undo a move, and ask again."
   }
 }
@@ -66,9 +68,15 @@ pub fn score(moves: Int, par: Int) -> Text {
   "You did it in {made}. It can be done in {par}."
 }
 
-pub fn stragglers(turbines: [Turbine]) -> Text {
+pub fn stragglers(turbines: [Turbine], spares: Int?) -> Text {
   crooked = turbines.count(turbine => turbine.facing != stormward)
-  "{crooked.with_noun("turbine wasn't", "turbines weren't")} facing it. Undo a move, or start again."
+  advice = match spares {
+    none => "Undo a move, or start again."
+    some(0) => "Go on with no stars."
+    some(_) => "Use a spare, or go on with no stars."
+  }
+
+  "{crooked.with_noun("turbine wasn't", "turbines weren't")} facing it. {advice}"
 }
 
 pub fn title(place: Place) -> Text {
@@ -84,6 +92,18 @@ pub fn subtitle(place: Place) -> Text {
 
 pub fn progress(season: Season) -> Text {
   if season.is_finished() { "Finished" } else { "Farm {season.scores.size + 1} of {farm_count}" }
+}
+
+pub fn standing(season: Season) -> Text {
+  "{season.stars()} of {3 * farm_count} stars, {season.spares.with_noun("spare", "spares")} left"
+}
+
+pub fn season_lesson(season: Season) -> Text {
+  if season.is_finished() {
+    return "Send a friend this page's address, and they'll get the same seven farms."
+  }
+
+  "You have one try at these seven farms. Undo, Restart and Hint each cost a spare."
 }
 
 pub fn lesson(place: Place) -> Text {
