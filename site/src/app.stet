@@ -7,6 +7,7 @@ import ./handles
 import ./help { Help }
 import ./panel { Panel }
 import ./play
+import ./rules/diary { Diary }
 import ./rules/game { Game }
 import ./shelf
 import ./sound { MuteButton }
@@ -16,12 +17,23 @@ import ./stage { Stage }
 //
 // The page makes only the crank that it's previewing, apart from playing back those that were kept.
 claim before play.make(crank) { play.previewed == crank }
-claim before play.take_step(step) { if step is :crank(crank) { play.previewed == crank } }
-claim never uses Game.crank except [play.make, play.take_step, play.recall, shelf.fetch]
+
+claim before play.take_step(step) {
+  if step is :crank(crank) { play.previewed == crank }
+}
+
+claim never uses Game.crank except [play.make, play.take_step, play.recall, Diary.played_back]
 
 // It saves only the score of the game that's on show, under that game's farm.
 claim before play.save_score(won) { won.place == play.place and won.game == play.game }
-claim never uses Storage.set except [play.save_score, play.keep, play.drop_game, shelf.store, MuteButton]
+
+claim never uses Storage.set except [
+  play.save_score,
+  play.keep,
+  play.drop_game,
+  shelf.store,
+  MuteButton,
+]
 
 // It keeps only the game that's on show, under that game's farm.
 claim before play.keep(_, shown) { shown.place == play.place and shown.game == play.game }

@@ -106,6 +106,12 @@ test "each figure in the help shows the lane that its caption names" {
   expect tab.attribute(css("figure:nth-child({figure}) line:nth-of-type(2)"), "x2") == ends.1
 }
 
+test "the help explains seasons" {
+  tab = open("/")
+  tab.click("How to play")
+  expect tab.is_visible("Storm seasons") and tab.has_text(css("dialog"), "five spares")
+}
+
 test "muting outlasts a reload" {
   tab = open("/")
   expect tab.attribute("Mute", "aria-pressed") == "false"

@@ -21,6 +21,12 @@ header h2 {
   color: var(--rightward);
 }
 
+.best {
+  margin-top: 0.5rem;
+  color: var(--rightward);
+}
+
+.seasons,
 .stops,
 .forces {
   display: grid;

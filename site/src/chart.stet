@@ -1,11 +1,15 @@
-// The dialog for choosing a farm.
+// The dialog for choosing a season or a farm.
 import icons { Icon }
+import storage
 import widgets/dialog
 import ./play
+import ./rules/diary
 import ./rules/place { Place, StopIndex }
 import ./rules/tour
 import ./rules/wild { Force }
+import ./shelf
 import ./verdict { StarRow }
+import ./words
 
 pub view Chart(on.close) {
   fn choose(place: Place) {
@@ -13,13 +17,20 @@ pub view Chart(on.close) {
     on.close()
   }
 
-  <dialog.Dialog class="chart" aria-label="Farms" on.close={on.close()}>
+  // The open farm's tile takes the focus, which on a phone would scroll the seasons out of sight.
+  task start_at_top { Window.scroll("chart", 0, 0) }
+
+  <dialog.Dialog id="chart" class="chart" aria-label="Farms" on.close={on.close()}>
     <header>
-      <h2>"The tour"</h2>
-      <p class="total">"{play.logbook.total()} of {3 * tour.stop_count} stars"</p>
+      <h2>"Storm seasons"</h2>
       <button class="ghost icon" aria-label="Close" on.click={on.close()}>
         <Icon name={icons.x}/>
       </button>
+    </header>
+    <Seasons on.leave={on.close()}/>
+    <header>
+      <h2>"The tour"</h2>
+      <p class="total">"{play.logbook.total()} of {3 * tour.stop_count} stars"</p>
     </header>
     <div class="stops">
       for index in 0..tour.stop_count { <Tile index={index} on.choose={choose(:stop(index))}/> }
@@ -38,6 +49,41 @@ pub view Chart(on.close) {
       }
     </div>
   </dialog.Dialog>
+}
+
+view Seasons(on.leave) {
+  var diaries = shelf.diaries()
+  live other_tabs = storage.watch(shelf.key_prefix, on.outside_change: @diaries = shelf.diaries())
+
+  <div class="seasons">
+    <button
+      class="plain tile"
+      aria-label="New season"
+      on.click={
+        play.go_to_new_season()
+        on.leave()
+      }
+    >
+      <strong>"New season"</strong>
+      <small>"Seven farms, five spares, one try"</small>
+    </button>
+    if diary.last_unfinished(@diaries) is some(last) {
+      <button
+        class="plain tile"
+        aria-label="Continue season {last.number}"
+        on.click={
+          play.go_to(:season(last.number))
+          on.leave()
+        }
+      >
+        <strong>"Continue season {last.number}"</strong>
+        <small>{words.progress(last)}</small>
+      </button>
+    }
+  </div>
+  if diary.best(@diaries) is some(best) {
+    <p class="best">"Your best is season {best.number}: {words.standing(best)}."</p>
+  }
 }
 
 view Tile(index: StopIndex, on.choose) {

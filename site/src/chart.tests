@@ -1,5 +1,6 @@
-import test_tabs { css, role }
-import ./player { choose, crank, figures, open }
+import test_tabs { BrowserTab, css, role, wait }
+import ./player { choose, crank, figures, heading, open, shelve }
+import ./rules/seasons_played { scoring }
 
 with test_tabs
 
@@ -54,4 +55,40 @@ test "a wild farm is as large as its button says" {
   expect tab.is_visible("14 turbines, par 3")
   tab.click("Gale")
   expect tab.count(css(".pair")) == 14 and figures(tab)[2] == "3"
+}
+
+fn offers(tab: BrowserTab) -> List<Text> { tab.texts(css(".seasons strong, .best")) }
+
+test "the chart shows the best finished season, and follows those that other tabs play" {
+  set_time_limit(2m)
+  tab = open("/")
+  tab.click("Farms")
+  expect offers(tab) == ["New season"]
+  shelve(tab, scoring(12, [3, 0, 1, 3, 3, 3, 3], hints: 1))
+  expect offers(tab) == ["New season", "Your best is season 12: 16 of 21 stars, 4 spares left."]
+  expect tab.texts(css(".total")) == ["0 of 36 stars"]
+  shelve(tab, scoring(2, [3, 3, 3, 3, 3, 1, 0]))
+  shelve(tab, scoring(3, [3, 3, 3, 3, 3, 0, 0]))
+  shelve(tab, scoring(4, [3, 3, 3, 3, 3, 3]))
+  expect offers(tab)
+    == ["New season", "Continue season 4", "Your best is season 2: 16 of 21 stars, 5 spares left."]
+  tab.click("Continue season 4")
+  expect heading(tab) == ["Farm 7 of 7", "Season 4"] and tab.address() == "/?farm=season-4"
+}
+
+test "the season to continue is the last that was played, and not the last that was looked at" {
+  set_time_limit(2m)
+  tab = open("/")
+  for number in [20, 30, 10, 20] {
+    tab.visit("/?farm=season-{number}")
+    wait(500ms)
+    tab.click("Crank A left")
+  }
+
+  tab.visit("/?farm=season-10")
+  tab.click("Farms")
+  tab.click("New season")
+  expect heading(tab)[0] == "Farm 1 of 7" and figures(tab)[1] == "0"
+  tab.click("Farms")
+  expect offers(tab) == ["New season", "Continue season 20"]
 }

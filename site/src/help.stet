@@ -28,7 +28,21 @@ pub view Help(on.close, children: view()) {
       </li>
       <li>"No turbine swings more than one notch in a move, however many wakes strike it."</li>
       <li>"Equal wakes from opposite sides cancel exactly."</li>
-      <li>"Par earns three stars, and each move over par costs one. Undo and hints are free."</li>
+      <li>"Par earns three stars, and each move over par costs one."</li>
+      <li>"Undo and hints are free on the tour and on wild farms."</li>
+    </ul>
+    <h3>"Storm seasons"</h3>
+    <p>
+      "A season is seven wild farms in a row, for up to 21 stars. Start one from Farms, and send a "
+      "friend its address to give them the same seven."
+    </p>
+    <ul>
+      <li>
+        "You have five spares for the whole season. Undo, Restart and Hint cost one each. A hint "
+        "that you've paid for is free until your next move, Undo or Restart."
+      </li>
+      <li>"A win is final. If you're caught, pay to Undo or Restart, or go on with no stars."</li>
+      <li>"You get one try. This browser keeps each season just as you left it."</li>
     </ul>
     <h3>"Keys"</h3>
     <p>"The arrow keys choose a crank, and Enter makes it."</p>

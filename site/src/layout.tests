@@ -158,3 +158,19 @@ test "all that a season's card says fits every window, and leaves the island as 
   expect faults_in_any_window(tab) == []
   expect fields_in_every_window(tab) == fields
 }
+
+test "the seasons are in sight as Farms opens in any window, even on the tour's last farm" {
+  set_time_limit(3m)
+  tab = open_by_touch("/?farm=12", [])
+  shelve(tab, scoring(88888, [3, 3, 3, 3, 3, 3, 3]))
+  shelve(tab, scoring(99999, [3]))
+  for (width, height) in windows {
+    tab.resize(width, height)
+    tab.press("f")
+    box = tab.bounding_box(css("dialog"))
+    parts = tab.bounding_boxes(css(".seasons button, .best"))
+    expect parts.size == 3 and parts.all(part => is_inside(part, box))
+    expect tab.is_focused(css(".tile[aria-current=true]"))
+    tab.press("escape")
+  }
+}
