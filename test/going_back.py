@@ -56,5 +56,20 @@ def check(tab):
     tab.back()
     tab.expect_moves(2)
 
+    # A season drops the game too.
+    tab.visit("farm=season-12")
+    tab.back()
+    tab.expect_moves(0)
+
+    # A season's frozen page takes up what was played while it was away.
+    tab.visit("farm=season-12")
+    tab.crank()
+    tab.visit("farm=SEASON-12")
+    tab.read("document.querySelector('[aria-label=Undo]').click()")
+    tab.back()
+    standing = tab.read("document.querySelector('.standing').innerText")
+    assert standing.startswith("4 spares"), standing
+    tab.expect_moves(0)
+
 
 chromium.run(Tab, check)

@@ -31,7 +31,7 @@ claim never uses Storage.set except [
   play.save_score,
   play.keep,
   play.drop_game,
-  shelf.store,
+  shelf.store, shelf.Warning,
   MuteButton,
 ]
 
@@ -73,6 +73,7 @@ view Page() {
     <Stage/>
     <Countdown/>
     <Panel/>
+    <shelf.Warnings/>
     if @sheet == :chart { <Chart on.close={@sheet = none}/> }
     if @sheet == :help {
       <Help on.close={@sheet = none}><shortcuts.Sheet commands={commands}/></Help>

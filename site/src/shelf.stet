@@ -14,16 +14,11 @@ data Unstored { text: Text, in_place_of: Text? }
 
 var unstored = Map<Text, Unstored>()
 
-// Only a slot can give the warning that the logbook does, and a slot's key is fixed. So a text that
-// has found no room is offered to this one, where it needs more. Nothing reads it.
-live overflow = storage.slot("unstored_season", Text(""))
-
-fn stand_in(key: Str) -> Text? {
-  held = try @unstored.get(key)
-  if held.in_place_of == Storage.get(:local, key) { held.text } else { none }
+fn text_at(key: Str) -> Text {
+  stored = Storage.get(:local, key)
+  if @unstored.get(key) is some(held) and held.in_place_of == stored { return held.text }
+  stored else ""
 }
-
-fn text_at(key: Str) -> Text { stand_in(key) else (Storage.get(:local, key) else "") }
 
 pub fn diary_of(number: SeasonNumber) -> Diary? { Diary.read(text_at(key_of(number)), number) }
 
@@ -47,9 +42,20 @@ pub fn store(season: Season) {
   (key, text) = (key_of(season.number), json.encode(Diary.of(season, diary.next_turn(diaries()))))
   if Storage.set(:local, key, text) {
     _ = @unstored.swap_remove(key)
-    return
+  } else {
+    @unstored[key] = Unstored { text, in_place_of: Storage.get(:local, key) }
   }
+}
 
-  if stand_in(key) is none { @overflow.set(text) }
-  @unstored[key] = Unstored { text, in_place_of: Storage.get(:local, key) }
+// Warns once each time that a season begins to go unstored.
+pub view Warnings() {
+  for name, held in @unstored key (name, held.in_place_of else "") { <Warning text={held.text}/> }
+}
+
+// Only a slot can give the warning that the logbook does. So the text that found no room is offered
+// to one, where it needs more. Nothing reads it.
+view Warning(text: Str) {
+  live overflow = storage.slot("unstored_season", Text(""))
+
+  task offer { @overflow.set(text) }
 }
