@@ -31,7 +31,8 @@ claim never uses Storage.set except [
   play.save_score,
   play.keep,
   play.drop_game,
-  shelf.store, shelf.Warning,
+  shelf.store,
+  shelf.Warning,
   MuteButton,
 ]
 
@@ -40,6 +41,12 @@ claim before play.keep(_, shown) { shown.place == play.place and shown.game == p
 
 // It tries to save only when there's a score to keep, so it never warns of losing one that wasn't.
 claim before play.save_score(won) { won.place is :stop(_) and won.game.status() == :aligned }
+
+// A season never changes the tour's stars, is never kept as the tab's game, and is stored only when
+// it takes a step.
+claim before play.save_score(_) { play.season is none }
+claim before play.keep(_, _) { play.season is none }
+claim never uses shelf.store except [play.take_step]
 
 type Sheet = chart | help
 type Shortcut = undo | restart | hint | show(Sheet)

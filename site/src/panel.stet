@@ -5,7 +5,11 @@ import ./rules/season { Season, farm_count }
 import ./verdict { SeasonResult, Verdict }
 import ./words
 
-live lesson = if play.season is some(season) { words.season_lesson(season) } else { words.lesson(play.place) }
+live lesson = if play.season is some(season) {
+  words.season_lesson(season)
+} else {
+  words.lesson(play.place)
+}
 
 pub view Panel() {
   <section class="panel glass" aria-label="This farm">
@@ -113,6 +117,8 @@ view SeasonTools(season: Season) {
 view PricedTool(label: Literal, is_paid: Bool = false, ...button) {
   <button aria-label={label} aria-describedby="price-of-{label}" ...>
     {label}
-    <small id="price-of-{label}">if is_paid { "free" } else { "1 spare" }</small>
+    <small id="price-of-{label}">
+      if is_paid { "free" } else { "1 spare" }
+    </small>
   </button>
 }

@@ -23,6 +23,7 @@ var home = @logbook.resume_at()
 live asked_for = router.query("farm") else ""
 live addressed = Destination.from_code(@asked_for) else Destination.farm(@home)
 
+// A season holds its own visit, so nothing here can undo or hint in it without paying.
 type Outing = farm(Visit) | season(Season)
 
 var outing = recall()
@@ -80,7 +81,8 @@ pub fn press(crank: Crank, is_by_tip: Bool) {
   }
 
   before = @game.farm
-  if not make(crank) { return }
+  is_made = if @outing is :farm(_) { make(crank) } else { take_step(:crank(crank)) }
+  if not is_made { return }
   @replay = Replay(before, crank)
   if is_by_tip { @aim = none }
   if @place is :stop(_) and @game.stars() is not none { save_score(@visit) }
@@ -89,9 +91,9 @@ pub fn press(crank: Crank, is_by_tip: Bool) {
 // The page's claims let these two off, so each should do no more than this.
 fn make(crank: Crank) -> Bool {
   claim before Visit.crank(_, made) { made == crank }
-  claim Visit.crank.calls.size <= 1 and if result { Visit.crank.calls.size == 1 }
+  claim Visit.crank.calls.size == 1
 
-  if edit @outing is :farm(open) { open.crank(crank) } else { take_step(:crank(crank)) }
+  if edit @outing is :farm(open) { open.crank(crank) } else { panic("a season takes steps") }
 }
 
 fn save_score(won: Visit) { @saved.change(it => it.record(won)) }
@@ -116,6 +118,15 @@ pub fn restart() {
 // Every step of a season is taken here, and stored at once. Returns false if it isn't taken. A tab
 // that has fallen behind only catches up, since the press was meant for another position.
 fn take_step(step: Step) -> Bool {
+  claim before shelf.store(stored) {
+    last catch_up returned false
+      and @season is some(shown)
+      and stored.number == shown.number
+      and stored.steps == shown.steps + [step]
+  }
+
+  claim result == shelf.store called
+
   if catch_up() { return false }
   var next = @season else return false
   if not next.apply(step) { return false }
@@ -197,14 +208,21 @@ fn recall() -> Outing {
 task keep_game {
   restart on @outing, @asked_for
 
-  keep_or_drop()
+  keep_or_drop(@asked_for)
 }
 
-fn keep_or_drop() {
-  if @season is none { keep(@asked_for, @visit) } else { drop_game() }
+// A season drops the tab's game, and its own farm mustn't come back as a wild one.
+fn keep_or_drop(shown_at: Str) {
+  if @season is none { keep(shown_at, @visit) } else { drop_game() }
 }
 
-fn drop_game() { _ = Storage.set(:tab, game_key, none) }
+fn drop_game() {
+  claim before Storage.set(area, key, written) {
+    area == :tab and key == game_key and written is none
+  }
+
+  _ = Storage.set(:tab, game_key, none)
+}
 
 // A browser may freeze a page that's left, and bring it back for Back with its game still in it. If
 // another page has used the tab since, this one opens as it would after a reload.
@@ -216,7 +234,7 @@ task catch_up_on_return {
     _ = catch_up()
     if Storage.get(:tab, game_key) == left { continue }
     begin(recall())
-    keep_or_drop()
+    keep_or_drop(@asked_for)
   }
 }
 

@@ -39,6 +39,8 @@ pub fn diaries() -> List<Diary> {
 }
 
 pub fn store(season: Season) {
+  claim before Storage.set(area, name, _) { area == :local and name == "season/{season.number}" }
+
   (key, text) = (key_of(season.number), json.encode(Diary.of(season, diary.next_turn(diaries()))))
   if Storage.set(:local, key, text) {
     _ = @unstored.swap_remove(key)

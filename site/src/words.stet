@@ -45,7 +45,8 @@ pub fn hint(hint: Hint, spares: Int?) -> Text {
   match hint {
     :next(crank, 1) => "{order(crank)}, and the whole farm will face the storm."
     :next(crank, moves) => "{order(crank)}. It's the first of {moves} moves that align the farm."
-    :too_late if spares == 0 => "From here the farm can't be aligned in time, and no spares are left."
+    :too_late if spares == 0 =>
+      "From here the farm can't be aligned in time, and no spares are left."
     :too_late => "From here the farm can't be aligned in time. Undo a move, and ask again."
   }
 }

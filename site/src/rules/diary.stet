@@ -28,13 +28,45 @@ fn ending_of(season: Season) -> Standing? {
   }
 }
 
+// Only claims call this. It isn't a spec function, since making a farm isn't proved to end.
+fn after_step(season: Season, step: Step) -> Season? {
+  var next = season
+  if next.apply(step) { next } else { none }
+}
+
+// Where a player gets to by these steps, if none is refused.
+spec fn reached(start: Season, steps: [Step]) -> Season? {
+  last = steps.last() else return start
+  after_step(try reached(start, steps[..steps.size - 1]), last)
+}
+
+proof fn refusal_is_final(start: Season, steps: [Step], taken: Int) {
+  require 0 <= taken <= steps.size and reached(start, steps[..taken]) is none
+  claim reached(start, steps) is none
+
+  if taken < steps.size { refusal_is_final(start, steps[..steps.size - 1], taken) }
+}
+
 // Gives none if the rules refuse a step, or come to another ending.
 pub fn Diary.played_back(self) -> Season? {
-  claim if result is some(season) { Diary.of(season, @turn) == self }
+  claim if result is some(season) {
+    Diary.of(season, @turn) == self and season.visit.hint is none
+  }
+
+  // Every season that a player can get to does come back, so a reload can't refill its spares.
+  claim if reached(Season(@number), @steps) is some(left) and ending_of(left) == @ending {
+    result == left
+  }
 
   var season = Season(@number)
-  for step in @steps {
-    if not season.apply(step) { return none }
+  for i, step in @steps {
+    invariant season.number == @number and season.steps == @steps[..i] and season.visit.hint is none
+    invariant reached(Season(@number), @steps[..i]) == season
+
+    if not season.apply(step) {
+      proof refusal_is_final(Season(@number), @steps, i + 1)
+      return none
+    }
   }
 
   if ending_of(season) == @ending { season } else { none }
@@ -48,10 +80,15 @@ pub fn Diary.read(text: Str, number: SeasonNumber) -> Diary? {
   if diary.number == number { diary } else { none }
 }
 
+pub proof fn diary_reads_back(diary: Diary) {
+  claim Diary.read(json.encode(diary), diary.number) == diary
+}
+
 // The season that the text tells of, or else a fresh one.
 pub fn resume(number: SeasonNumber, text: Str) -> Season {
   claim result.number == number and result.visit.hint is none
   claim result.steps.is_empty() or Diary.read(text, number)?.steps == result.steps
+  claim if Diary.read(text, number)?.played_back() is some(kept) { result == kept }
 
   diary = Diary.read(text, number) else return Season(number)
   diary.played_back() else Season(number)

@@ -71,6 +71,16 @@ pub fn Season.stars(self) -> Int {
 
 // A step that would do nothing isn't allowed, so it's never charged for.
 pub fn Season.allows(self, step: Step) -> Bool {
+  // With a spare, any move that hasn't won can be taken back, and a player who's caught can go on.
+  claim if not @is_finished() {
+    match step {
+      :undo | :restart =>
+        result == (@spares > 0 and @visit.game.cranks.size > 0 and @visit.game.stars() is none)
+      :go_on => result == (@visit.game.stars() is not none or @visit.game.moves_left() == 0)
+      else => true
+    }
+  }
+
   status = @visit.game.status()
   if @is_finished() or @spares < step.cost() { return false }
   match step {
@@ -96,6 +106,8 @@ pub fn Season.apply(edit self, step: Step) -> Bool {
         and (@is_finished() or @visit.game.cranks.is_empty())
     }
   }
+
+  claim step == :go_on or @scores == old @scores
 
   // A win is final, a farm that's being played can't be skipped, and a finished season is closed.
   claim if result and was.status() == :aligned { step == :go_on }
@@ -134,11 +146,29 @@ pub fn perfect_season(number: SeasonNumber) -> Season {
   claim result.stars() == 21 and result.spares == 5
 
   var season = Season(number)
-  for _ in 0..farm_count {
-    solution = copy season.visit.game.puzzle.solution
-    for crank in solution { _ = season.apply(:crank(crank)) }
+  for farm in 0..farm_count {
+    invariant season.number == number and season.spares == 5
+    invariant season.scores.size == farm and season.scores.sum() == 3 * farm
+    invariant farm == farm_count or season.visit.game.cranks.is_empty()
+
+    follow_solution(edit season)
     _ = season.apply(:go_on)
   }
 
   season
+}
+
+fn follow_solution(edit season: Season) {
+  require not season.is_finished() and season.visit.game.cranks.is_empty()
+  claim season.number == old season.number and season.spares == old season.spares
+  claim season.scores == old season.scores and season.visit.game.stars() == 3
+
+  puzzle = copy season.visit.game.puzzle
+  for i, crank in puzzle.solution {
+    invariant season.number == old season.number and season.spares == old season.spares
+    invariant season.scores == old season.scores and season.visit.game.puzzle == puzzle
+    invariant season.visit.game.cranks == puzzle.solution[..i]
+
+    if not season.apply(:crank(crank)) { return }
+  }
 }
