@@ -84,5 +84,4 @@ pub proof fn game_stays_behind(left: Visit, left_at: Str, place: Place, asked_fo
   claim reopened(left, left_at, place, asked_for).cranks.is_empty()
 
   code_reads_back(place)
-  code_reads_back(left.place)
 }

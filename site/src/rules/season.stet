@@ -13,7 +13,7 @@ pub const spare_count = 5
 
 // A season's farms are counted from 0.
 fn farm_of(number: SeasonNumber, index: Int) -> Place {
-  require 0 <= index < farm_count
+  proved require 0 <= index < farm_count
   claim result is :wild(force, seed)
     and seed == (7 * number + index) % 100_000
     and force == [Force.breeze, :breeze, :gale, :gale, :tempest, :tempest, :tempest][index]
@@ -159,7 +159,7 @@ pub fn perfect_season(number: SeasonNumber) -> Season {
 }
 
 fn follow_solution(edit season: Season) {
-  require not season.is_finished() and season.visit.game.cranks.is_empty()
+  proved require not season.is_finished() and season.visit.game.cranks.is_empty()
   claim season.number == old season.number and season.spares == old season.spares
   claim season.scores == old season.scores and season.visit.game.stars() == 3
 
