@@ -58,6 +58,16 @@ pub fn Visit.ask_for_hint(edit self) {
   @hint = solver.hint(@game)
 }
 
+// Takes back the fewest moves after which the farm can be aligned in time, and gives the hint
+// there.
+pub fn Visit.rewind(edit self) {
+  // It ends at the start at the latest, since every farm can be aligned from there.
+  while @hint is none or @hint == :too_late {
+    @undo()
+    @ask_for_hint()
+  }
+}
+
 // The verdict says "it can't be done in fewer" of a win in par, and nobody can prove it wrong.
 pub proof fn nobody_beats_par(visit: Visit) {
   require visit.game.status() == :aligned
