@@ -15,6 +15,12 @@ test "a season is kept as its steps" {
   expect resume(12, text[..each(0, 1, 30, text.size - 1)]) == Season(12)
 }
 
+test "a rewind is kept as one step, and comes back with its hint paid for but not shown" {
+  cranks = `{"crank":{"turbine":0,"side":"left"}},`.repeat(4)
+  season = resume(12, "\{\"number\":12,\"steps\":[{cranks}\"rewind\"],\"turn\":1}")
+  expect season.spares == 3 and season.is_hint_paid and season.visit == Season(12).visit
+}
+
 fn is_lawful(steps: [Step]) -> Bool {
   Diary { number: 12, steps, ending: none, turn: 1 }.played_back() is not none
 }
@@ -27,6 +33,8 @@ test is_lawful {
   [:go_on]                                     => false
   [d_right, a_left, :undo]                     => false
   [:crank(Crank { turbine: 10, side: :left })] => false
+  // A rewind from where the farm can still be won.
+  [d_right, :hint, :rewind]                    => false
 }
 
 test "an ending that the steps didn't earn spoils a diary" {
@@ -44,8 +52,8 @@ test "a season that's played at random comes back as it stood after every step" 
   while not season.is_finished() {
     stray = Crank { turbine: rng.below(10), side: Side.all[rng.below(2)] }
     right = season.visit.game.puzzle.solution.get(season.visit.game.cranks.size) else stray
-    steps = [Step.crank(right), :go_on, :crank(stray), :undo, :restart, :hint]
-    if season.apply(steps[rng.below(if rng.below(4) == 0 { 6 } else { 2 })]) {
+    steps = [Step.crank(right), :go_on, :crank(stray), :undo, :restart, :hint, :rewind]
+    if season.apply(steps[rng.below(if rng.below(4) == 0 { steps.size } else { 2 })]) {
       expect resume(season.number, json.encode(Diary.of(season, 1))) == season
     }
   }

@@ -2,6 +2,7 @@
 import json { Json }
 import ./farm { Crank }
 import ./place { Place }
+import ./solver
 import ./visit { Visit }
 import ./wild { Force }
 
@@ -22,11 +23,16 @@ fn farm_of(number: SeasonNumber, index: Int) -> Place {
 }
 
 // All that a player can do in a season. Going on from the last farm finishes it.
-pub type Step = crank(Crank) | undo | restart | hint | go_on
+pub type Step = crank(Crank) | undo | restart | hint | rewind | go_on
 pub Step is Json
 
+// A rewind is both a taking back and a hint.
 pub fn Step.cost(self) -> Int {
-  if self is :undo | :restart | :hint { 1 } else { 0 }
+  match self {
+    :crank(_) | :go_on => 0
+    :undo | :restart | :hint => 1
+    :rewind => 2
+  }
 }
 
 pub type Season {
@@ -40,9 +46,13 @@ pub type Season {
   pub readonly is_hint_paid: Bool = false,
 }
   // Every hint and every taking back has been paid for, out of five spares.
-  claim @spares >= 0 and @spares + @steps.count(step => step is :undo | :restart | :hint) == 5
+  claim @spares >= 0
+  claim @spares
+      + @steps.count(step => step is :undo | :restart | :rewind)
+      + @steps.count(step => step is :hint | :rewind)
+    == 5
   claim if @visit.hint is not none { @is_hint_paid }
-  claim @is_hint_paid == (@steps.last() == :hint)
+  claim @is_hint_paid == (@steps.last() is some(:hint | :rewind))
   claim if @is_hint_paid { @visit.game.status() == :playing }
   // The farms come in order, and each one that's left has one score.
   claim @scores.size <= 7 and @scores.size == @steps.count(step => step == :go_on)
@@ -87,6 +97,8 @@ pub fn Season.allows(self, step: Step) -> Bool {
     :crank(crank) => status == :playing and @visit.game.farm.has(crank)
     :undo | :restart => status != :aligned and not @visit.game.cranks.is_empty()
     :hint => status == :playing and not @is_hint_paid
+    // Nobody learns that it's too late without paying for the hint that says so.
+    :rewind => status == :caught or (@is_hint_paid and solver.hint(@visit.game) == :too_late)
     :go_on => status != :playing
   }
 }
@@ -102,6 +114,7 @@ pub fn Season.apply(edit self, step: Step) -> Bool {
       :undo => was.cranks.size > 0 and @visit.game.cranks == was.cranks[..was.cranks.size - 1]
       :restart => was.cranks.size > 0 and @visit.game.cranks.is_empty()
       :hint => @visit.game == was and not old @is_hint_paid
+      :rewind => was.cranks.size > @visit.game.cranks.size
       :go_on => @scores == old @scores + [was.stars() else 0]
         and (@is_finished() or @visit.game.cranks.is_empty())
     }
@@ -120,6 +133,12 @@ pub fn Season.apply(edit self, step: Step) -> Bool {
     :undo => @visit.undo()
     :restart => @visit.restart()
     :hint => {}
+    :rewind => {
+      @visit.rewind()
+
+      // Like any paid hint, this one shows only when it's asked for, and so not after a reload.
+      @visit.drop_hint()
+    }
     :go_on => {
       @scores.push(@visit.game.stars() else 0)
       if @scores.size < farm_count { @visit = Visit(farm_of(@number, @scores.size)) }
@@ -128,7 +147,7 @@ pub fn Season.apply(edit self, step: Step) -> Bool {
 
   @steps.push(step)
   @spares -= step.cost()
-  @is_hint_paid = step == :hint
+  @is_hint_paid = step is :hint | :rewind
   true
 }
 

@@ -1,5 +1,6 @@
 const a_left = Step.crank(Crank { turbine: 0, side: :left })
 const d_right = Step.crank(Crank { turbine: 3, side: :right })
+const j_left = Step.crank(Crank { turbine: 9, side: :left })
 
 fn farms(number: SeasonNumber) -> Text {
   List.filled_by(farm_count, index => farm_of(number, index).code()).join(" ")
@@ -19,18 +20,28 @@ fn after_trying(steps: [Step]) -> (Int, Int, Int, Int) {
 
 test after_trying {
   // A step that does nothing is free, and a farm can't be skipped.
-  [:undo, :restart, :go_on]                         => (1, 0, 5, 0)
-  [a_left, a_left, :undo]                           => (1, 1, 4, 0)
-  [a_left, a_left, :restart]                        => (1, 0, 4, 0)
+  [:undo, :restart, :go_on]                                     => (1, 0, 5, 0)
+  [a_left, a_left, :undo]                                       => (1, 1, 4, 0)
+  [a_left, a_left, :restart]                                    => (1, 0, 4, 0)
   // A hint is paid for once, until the position changes, even if it then changes back.
-  [:hint, :hint, :undo, :hint]                      => (1, 0, 4, 0)
-  [:hint, a_left, :undo, :hint]                     => (1, 0, 2, 0)
+  [:hint, :hint, :undo, :hint]                                  => (1, 0, 4, 0)
+  [:hint, a_left, :undo, :hint]                                 => (1, 0, 2, 0)
   // A win counts at once, and only once, and is final.
-  [d_right, a_left, :undo, :restart, :hint, a_left] => (1, 2, 5, 3)
-  [d_right, a_left, :go_on, :go_on, :undo]          => (2, 0, 5, 3)
+  [d_right, a_left, :undo, :restart, :hint, a_left]             => (1, 2, 5, 3)
+  [d_right, a_left, :go_on, :go_on, :undo]                      => (2, 0, 5, 3)
   // A player who's caught can pay, or go on.
-  [a_left, a_left, a_left, a_left, :hint, :undo]    => (1, 3, 4, 0)
-  [a_left, a_left, a_left, a_left, :go_on]          => (2, 0, 5, 0)
+  [a_left, a_left, a_left, a_left, :hint, :undo]                => (1, 3, 4, 0)
+  [a_left, a_left, a_left, a_left, :go_on]                      => (2, 0, 5, 0)
+  // Rewind costs two however far it goes, and pays for its hint.
+  [a_left, a_left, a_left, a_left, :rewind, :hint]              => (1, 0, 3, 0)
+  [d_right, j_left, j_left, :hint, :rewind, :rewind, :hint]     => (1, 2, 2, 0)
+  // It's refused until a paid hint says that it's too late, after a win, and with one spare.
+  [a_left, a_left, a_left, :rewind]                             => (1, 3, 5, 0)
+  [a_left, a_left, a_left, :hint, :undo, :rewind]               => (1, 2, 3, 0)
+  [d_right, :hint, :rewind]                                     => (1, 1, 4, 0)
+  [d_right, a_left, :rewind]                                    => (1, 2, 5, 3)
+  [:hint, a_left, :hint, a_left, :hint, a_left, :hint, :rewind] => (1, 3, 1, 0)
+  [:hint, a_left, :hint, a_left, a_left, :hint, :rewind]        => (1, 0, 0, 0)
 }
 
 test "the last spare buys a hint that can be shown again, and then nothing can be bought" {
@@ -47,5 +58,5 @@ test "the last spare buys a hint that can be shown again, and then nothing can b
 test "a perfect season has 21 stars, and takes no more steps" {
   season = perfect_season(each(0, 14285, 99999))
   expect season.scores == [3, 3, 3, 3, 3, 3, 3] and season.stars() == 21 and season.spares == 5
-  expect not [a_left, :undo, :restart, :hint, :go_on].any(step => season.allows(step))
+  expect not [a_left, :undo, :restart, :hint, :rewind, :go_on].any(step => season.allows(step))
 }

@@ -58,6 +58,8 @@ pub fn Visit.ask_for_hint(edit self) {
   @hint = solver.hint(@game)
 }
 
+pub fn Visit.drop_hint(edit self) { @hint = none }
+
 // Takes back the fewest moves after which the farm can be aligned in time, and gives the hint
 // there.
 pub fn Visit.rewind(edit self) {
