@@ -49,12 +49,13 @@ claim before play.keep(_, _) { play.season is none }
 claim never uses shelf.store except [play.take_step]
 
 type Sheet = chart | help
-type Shortcut = undo | restart | hint | show(Sheet)
+type Shortcut = undo | restart | hint | rewind | show(Sheet)
 
 const commands: List<Command<Shortcut>> = [
   Command { id: :undo, label: "Undo", keys: "u" },
   Command { id: :restart, label: "Restart", keys: "r" },
   Command { id: :hint, label: "Hint", keys: "h" },
+  Command { id: :rewind, label: "Rewind", keys: "w" },
   Command { id: :show(:chart), label: "Farms", keys: "f" },
   Command { id: :show(:help), label: "How to play", keys: "?" },
 ]
@@ -65,10 +66,11 @@ var listener = shortcuts.Listener()
 fn hear_key(event: KeyEvent) {
   match @listener.press(event, commands) {
     // A key that's held down mustn't run through a season's spares.
-    some(:undo | :restart | :hint) if event.repeat and play.season is not none => {}
+    some(:undo | :restart | :hint | :rewind) if event.repeat and play.season is not none => {}
     some(:undo) => play.undo()
     some(:restart) => play.restart()
     some(:hint) => play.ask_for_hint()
+    some(:rewind) => play.rewind()
     some(:show(chosen)) => @sheet = chosen
     none => handles.steer(event)
   }

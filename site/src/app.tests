@@ -79,7 +79,9 @@ test "the shortcuts do what the help says, but not from behind a dialog" {
   tab = open("/?farm=3")
   crank(tab, ["J left", "J left"])
   tab.press("?")
-  expect tab.texts(css("dialog dt")) == ["Undo", "Restart", "Hint", "Farms", "How to play"]
+  expect tab.texts(css("dialog dt"))
+    == ["Undo", "Restart", "Hint", "Rewind", "Farms", "How to play"]
+  expect tab.texts(css("dialog kbd")).has("W")
   tab.press("r")
   tab.press("escape")
   expect figures(tab)[1] == "2"

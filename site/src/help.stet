@@ -29,7 +29,11 @@ pub view Help(on.close, children: view()) {
       <li>"No turbine swings more than one notch in a move, however many wakes strike it."</li>
       <li>"Equal wakes from opposite sides cancel exactly."</li>
       <li>"Par earns three stars, and each move over par costs one."</li>
-      <li>"Undo and hints are free on the tour and on wild farms."</li>
+      <li>
+        "Once you're caught, or a hint says that it's too late, Rewind takes you back to where the "
+        "farm could still be won, and shows the hint there."
+      </li>
+      <li>"Undo, Rewind and hints are free on the tour and on wild farms."</li>
     </ul>
     <h3>"Storm seasons"</h3>
     <p>
@@ -38,8 +42,8 @@ pub view Help(on.close, children: view()) {
     </p>
     <ul>
       <li>
-        "You have five spares for the whole season. Undo, Restart and Hint cost one each. A hint "
-        "that you've paid for is free until your next move, Undo or Restart."
+        "You have five spares for the whole season. Undo, Restart and Hint cost one each, and "
+        "Rewind costs two. A hint that you've paid for is free until you make a move or take one back."
       </li>
       <li>"A win is final. If you're caught, pay to Undo or Restart, or go on with no stars."</li>
       <li>"You get one try. This browser keeps each season just as you left it."</li>

@@ -115,7 +115,7 @@ test "a hint that it's too late, and then a loss, fit every window" {
   set_time_limit(3m)
   tab = open_by_touch("/?farm=1", ["F right", "F right"])
   tab.tap("Hint")
-  expect report(tab).ends_with("Undo a move, and ask again.")
+  expect report(tab).ends_with("Rewind to where it still can be.")
   expect faults_in_any_window(tab) == []
   tab.tap("Crank F right")
   tab.tap("Crank F right")

@@ -127,6 +127,31 @@ dd {
   white-space: nowrap;
 }
 
+/* Rewind joins the others in their row, so the card is no taller for it. Icons make way, and in a
+   season the type is smaller. */
+.crowded {
+  gap: 0.2rem;
+}
+
+.crowded button {
+  flex: 1;
+  min-width: min-content;
+  padding-inline: 0.15rem;
+}
+
+.crowded :global(svg) {
+  display: none;
+}
+
+.crowded.for-season {
+  font-size: 0.88em;
+}
+
+.crowded small {
+  font-size: 0.85em;
+  white-space: nowrap;
+}
+
 /* Under the farm, the card keeps one height whatever it says, so the turbines don't move. */
 @media (max-aspect-ratio: 1/1) {
   .panel {

@@ -1,7 +1,7 @@
 // The card that says how the farm is doing.
 import icons { Icon }
 import ./play
-import ./rules/season { Season, farm_count }
+import ./rules/season { Season, Step, farm_count }
 import ./verdict { SeasonResult, Verdict }
 import ./words
 
@@ -66,7 +66,7 @@ view Report() {
 view Tools() {
   live is_untouched = play.game.cranks.is_empty()
 
-  <div class="tools">
+  <div class="tools" class.crowded={play.offers_rewind}>
     <button disabled={@is_untouched} on.click={play.undo()}>
       <Icon name={icons.undo_2}/>"Undo"
     </button>
@@ -80,6 +80,9 @@ view Tools() {
         <Icon name={icons.lightbulb}/>"Hint"
       </button>
     }
+    if play.offers_rewind {
+      <button on.click={play.rewind()}>"Rewind"</button>
+    }
   </div>
 }
 
@@ -87,7 +90,7 @@ view Tools() {
 view SeasonTools(season: Season) {
   live can_hint = play.can_move and (season.is_hint_paid or season.allows(:hint))
 
-  <div class="tools for-season">
+  <div class="tools for-season" class.crowded={play.offers_rewind}>
     if season.is_finished() {
       <button class="primary" on.click={play.go_to_new_season()}>"New season"</button>
     } else {
@@ -95,11 +98,22 @@ view SeasonTools(season: Season) {
         <span>{season.spares.with_noun("spare", "spares")}</span>
         <span>{season.stars().with_noun("star", "stars")}</span>
       </p>
-      <PricedTool label="Undo" disabled={not season.allows(:undo)} on.click={play.undo()}/>
-      <PricedTool label="Restart" disabled={not season.allows(:restart)} on.click={play.restart()}/>
+      <PricedTool
+        label="Undo"
+        step={:undo}
+        disabled={not season.allows(:undo)}
+        on.click={play.undo()}
+      />
+      <PricedTool
+        label="Restart"
+        step={:restart}
+        disabled={not season.allows(:restart)}
+        on.click={play.restart()}
+      />
       if play.status == :playing {
         <PricedTool
           label="Hint"
+          step={:hint}
           is_paid={season.is_hint_paid}
           aria-disabled={not @can_hint}
           on.click={play.ask_for_hint()}
@@ -110,15 +124,23 @@ view SeasonTools(season: Season) {
           if season.scores.size + 1 == farm_count { "Finish season" } else { "Next farm" }
         </button>
       }
+      if play.offers_rewind {
+        <PricedTool
+          label="Rewind"
+          step={:rewind}
+          disabled={not season.allows(:rewind)}
+          on.click={play.rewind()}
+        />
+      }
     }
   </div>
 }
 
-view PricedTool(label: Literal, is_paid: Bool = false, ...button) {
+view PricedTool(label: Literal, step: Step, is_paid: Bool = false, ...button) {
   <button aria-label={label} aria-describedby="price-of-{label}" ...>
     {label}
     <small id="price-of-{label}">
-      if is_paid { "free" } else { "1 spare" }
+      if is_paid { "free" } else { {step.cost().with_noun("spare", "spares")} }
     </small>
   </button>
 }

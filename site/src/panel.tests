@@ -17,12 +17,12 @@ test "following the hints wins in par" {
   expect tab.name_of(css(".stars")) == "3 of 3 stars"
 }
 
-test "a hint says when it's too late, and goes with the Undo that it asks for" {
+test "a hint says when it's too late, and goes with an Undo" {
   tab = open("/")
   crank(tab, ["F right", "F right"])
   tab.click("Hint")
   expect report(tab)
-    == "Hint: From here the farm can't be aligned in time. Undo a move, and ask again."
+    == "Hint: From here the farm can't be aligned in time. Rewind to where it still can be."
   tab.click("Undo")
   expect not report(tab).starts_with("Hint")
   tab.click("Hint")

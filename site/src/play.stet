@@ -51,6 +51,9 @@ pub live turbines = @replay?.turbines() else @game.farm.turbines
 pub live status = if @replay is none { @game.status() } else { :playing }
 pub live can_move = @replay is none and @status == :playing
 
+// Rewind is offered only once the player has been told that the farm is lost.
+pub live offers_rewind = (@status == :caught or @hint == :too_late) and @season?.is_finished() != true
+
 // The crank that the player is pointing at.
 pub var aim: Crank? = none
 
@@ -113,6 +116,13 @@ pub fn undo() {
 pub fn restart() {
   if edit @outing is :farm(open) { open.restart() } else if not take_step(:restart) { return }
   @replay = none
+}
+
+pub fn rewind() {
+  if not @offers_rewind { return }
+  if edit @outing is :farm(open) { open.rewind() } else if not take_step(:rewind) { return }
+  if edit @outing is :season(open) { open.show_paid_hint() }
+  @aim = none
 }
 
 // Every step of a season is taken here, and stored at once. Returns false if it isn't taken. A tab

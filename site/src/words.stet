@@ -3,7 +3,7 @@ import ./rules/compass { Facing, notches_between, side_faced, stormward }
 import ./rules/farm { Crank, Turbine }
 import ./rules/game { Preview, Status }
 import ./rules/place { Place }
-import ./rules/season { Season, farm_count }
+import ./rules/season { Season, Step, farm_count }
 import ./rules/solver { Hint }
 import ./rules/tour { stops }
 
@@ -47,7 +47,9 @@ pub fn hint(hint: Hint, spares: Int?) -> Text {
     :next(crank, moves) => "{order(crank)}. It's the first of {moves} moves that align the farm."
     :too_late if spares == 0 =>
       "From here the farm can't be aligned in time, and no spares are left."
-    :too_late => "From here the farm can't be aligned in time. Undo a move, and ask again."
+    :too_late if spares is some(left) and left < Step.rewind.cost() =>
+      "From here the farm can't be aligned in time, and Rewind costs {Step.rewind.cost()} spares."
+    :too_late => "From here the farm can't be aligned in time. Rewind to where it still can be."
   }
 }
 
