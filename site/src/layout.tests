@@ -28,6 +28,7 @@ const contents = [
   ("main", ".glass, .countdown"),
   ("main > header", "h1, nav button"),
   (".panel", "hgroup, dl > div, .report, .tools > *"),
+  (".tools", ".tools > *"),
 ]
 
 fn faults(tab: BrowserTab) -> List<Text> {
@@ -111,17 +112,20 @@ test "a long preview, and then a win, fit every window under the longest title" 
   expect faults_in_any_window(tab) == []
 }
 
-test "a hint that it's too late, and then a loss, fit every window" {
+test "a hint that it's too late, and then a loss, fit every window with Rewind and as large an island" {
   set_time_limit(3m)
   tab = open_by_touch("/?farm=1", ["F right", "F right"])
+  fields = fields_in_every_window(tab)
   tab.tap("Hint")
-  expect report(tab).ends_with("Rewind to where it still can be.")
+  expect report(tab).ends_with("Rewind to where it still can be.") and tab.is_visible("Rewind")
   expect faults_in_any_window(tab) == []
+  expect fields_in_every_window(tab) == fields
   tab.tap("Crank F right")
   tab.tap("Crank F right")
   wait(2s)
-  expect tab.is_visible("Caught by the squall")
+  expect tab.is_visible("Caught by the squall") and tab.is_visible("Rewind")
   expect faults_in_any_window(tab) == []
+  expect fields_in_every_window(tab) == fields
 }
 
 fn fields_in_every_window(tab: BrowserTab) -> List<BoundingBox> {
@@ -140,6 +144,8 @@ test "all that a season's card says fits every window, and leaves the island as 
   fields = fields_in_every_window(tab)
   (hints, moves, button, ending) = each(
     (0, 0, "", "each cost a spare."),
+    (0, 3, "Hint", "Rewind to where it still can be."),
+    (3, 3, "Hint", "Rewind costs 2 spares."),
     (4, 3, "Hint", "no spares are left."),
     (0, 6, "", "Use a spare, or go on with no stars."),
     (0, 6, "Finish season", "7"),

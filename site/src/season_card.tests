@@ -1,6 +1,7 @@
 // Playing a season: what it charges, and how it goes on.
 import test_tabs { BrowserTab, css, wait }
-import ./player { crank, figures, heading, open, reload, report, standing }
+import ./player { crank, figures, heading, open, reload, report, shelve, standing }
+import ./rules/seasons_played { scoring }
 
 with test_tabs
 
@@ -70,6 +71,56 @@ test "a hint that it's too late costs a spare, and so does a key however long it
   for _ in 0..3 { tab.key_repeat("u") }
   tab.key_up("u")
   expect figures(tab)[1] == "3" and standing(tab) == "3 spares, 0 stars"
+}
+
+test "Rewind costs two spares, which pay for its hint too, and a double click buys nothing more" {
+  set_time_limit(2m)
+  tab = open(address)
+  crank(tab, ["D right", "J left", "J left"])
+  tab.press("w")
+  expect standing(tab) == "5 spares, 0 stars" and not tab.is_visible("Rewind")
+  tab.double_click("Hint")
+  expect standing(tab) == "4 spares, 0 stars" and report(tab).contains("Rewind to where")
+  expect prices(tab) == ["1 spare", "1 spare", "free", "2 spares"]
+  wait(2s)
+  tab.double_click("Rewind")
+  hint = "Hint: Crank A left. It's the first of 2 moves that align the farm."
+  for _ in 0..2 {
+    expect figures(tab) == ["4 of 10", "2", "2"] and standing(tab) == "2 spares, 0 stars"
+    expect report(tab) == hint and prices(tab) == ["1 spare", "1 spare", "free"]
+    reload(tab)
+    expect not report(tab).starts_with("Hint")
+    tab.click("Hint")
+  }
+}
+
+test "a caught player can rewind, but not by a key that was already down, or with one spare" {
+  set_time_limit(3m)
+  tab = open(address)
+  tab.click("Hint")
+  crank(tab, ["A left", "A left", "A left"])
+  tab.key_down("w")
+  crank(tab, ["A left"])
+  tab.key_repeat("w")
+  tab.key_up("w")
+  expect figures(tab)[1] == "4" and standing(tab) == "4 spares, 0 stars"
+  expect ["Undo", "Restart", "Next farm", "Rewind"].all(tool => tab.is_enabled(tool))
+  tab.press("w")
+  expect figures(tab)[1] == "0" and standing(tab) == "2 spares, 0 stars"
+  crank(tab, ["A left", "A left", "A left"])
+  tab.click("Hint")
+  tab.press("w")
+  expect report(tab).ends_with("can't be aligned in time, and Rewind costs 2 spares.")
+  expect figures(tab)[1] == "3" and standing(tab) == "1 spare, 0 stars"
+  expect tab.is_disabled("Rewind") and tab.is_enabled("Undo")
+}
+
+test "a season that ended with a loss can't be rewound" {
+  set_time_limit(2m)
+  tab = open(address)
+  shelve(tab, scoring(12, [3, 3, 3, 3, 3, 3, 0]))
+  tab.press("w")
+  expect tab.is_visible("18 of 21 stars, 5 spares left") and not tab.is_visible("Rewind")
 }
 
 test "a win counts during its cascade and is final, and a double click on Next farm buys no hint" {

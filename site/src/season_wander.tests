@@ -5,12 +5,13 @@ import test_tabs { BrowserTab, wait }
 import ./player { choose, figures, heading, open, report, standing }
 import ./rules/farm { Crank }
 import ./rules/game { Game }
+import ./rules/solver
 import ./rules/wild { Force }
 import ./words
 
 with test_tabs
 
-type Act = move | undo | restart | hint | reload | go_away
+type Act = move | undo | restart | hint | rewind | reload | go_away
 
 const forces = [Force.breeze, :breeze, :gale, :gale, :tempest, :tempest, :tempest]
 
@@ -18,7 +19,10 @@ data Model { farm: Int = 0, game: Game, spares: Int = 5, stars: Int = 0, has_hin
 
 fn game_on(farm: Int) -> Game { Game(wild.generate(forces[farm], 84 + farm)) }
 
-fn make_move(tab: BrowserTab, edit model: Model, edit rng: Rng) {
+fn is_lost(game: Game) -> Bool { solver.shortest_plan(game.farm, game.moves_left()) is none }
+
+// `slips` is how many moves in four are stray ones.
+fn make_move(tab: BrowserTab, edit model: Model, edit rng: Rng, slips: Int = 1) {
   if model.game.status() != :playing {
     tab.click("Next farm")
     model.farm += 1
@@ -28,7 +32,7 @@ fn make_move(tab: BrowserTab, edit model: Model, edit rng: Rng) {
 
   stray = Crank { turbine: rng.below(10), side: :left }
   right = model.game.puzzle.solution.get(model.game.cranks.size) else stray
-  crank = if rng.below(4) == 0 { stray } else { right }
+  crank = if rng.below(4) < slips { stray } else { right }
   tab.hover("Farms")
   tab.click(words.order(crank))
   expect model.game.crank(crank)
@@ -57,6 +61,19 @@ fn perform(tab: BrowserTab, edit model: Model, act: Act, edit rng: Rng) {
       }
 
       expect report(tab).starts_with("Hint: ") == model.has_hint
+    }
+    :rewind => {
+      // Few games are lost by chance while there are spares, so the player plays this one out.
+      while model.game.status() == :playing {
+        make_move(tab, edit model, edit rng, slips: 3)
+        wait(2s)
+      }
+
+      tab.press("w")
+      if model.spares < 2 or model.game.status() == :aligned { return }
+      while is_lost(model.game) { model.game.undo() }
+      model.spares -= 2
+      model.has_hint = true
     }
     :reload => tab.reload()
     :go_away => {

@@ -73,6 +73,23 @@ test "a press in a tab that has missed a step only brings it up to date" {
   expect tab.stored(:local, "season/12") == ahead and not report(tab).starts_with("Hint")
 }
 
+test "two tabs that both press Rewind pay for it once, even if one has missed the other's" {
+  set_time_limit(2m)
+  tabs = [open(address), open(address)]
+  crank(tabs[0], ["A left", "A left", "A left", "A left"])
+  expect tabs.all(tab => tab.is_enabled("Rewind"))
+  caught = tabs[0].stored(:local, "season/12") else panic("nothing was stored")
+  for tab in tabs { tab.press("w") }
+  expect tabs.all(tab => card(tab) == "Farm 1 of 7, 4 of 10, 0, 3 spares, 0 stars")
+  rewound = tabs[0].stored(:local, "season/12") else panic("nothing was stored")
+  tabs[0].close()
+  tabs[1].store(:local, "season/12", caught)
+  tabs[1].store(:local, "season/12", rewound, is_heard: false)
+  tabs[1].click("Rewind")
+  expect card(tabs[1]) == "Farm 1 of 7, 4 of 10, 0, 3 spares, 0 stars"
+  expect tabs[1].stored(:local, "season/12") == rewound
+}
+
 test "a damaged season starts afresh, and harms neither another nor the tour's stars" {
   set_time_limit(3m)
   damaged = each(

@@ -7,11 +7,12 @@ import ./rules/compass { Side }
 import ./rules/farm { Crank }
 import ./rules/game { Game }
 import ./rules/place { Place }
+import ./rules/solver
 import ./words
 
 with test_tabs
 
-type Step = undo | restart | choose_same | choose_other | reload
+type Step = undo | restart | rewind | choose_same | choose_other | reload
 
 data Model { place: Place, game: Game }
 
@@ -29,6 +30,8 @@ fn make_moves(tab: BrowserTab, edit game: Game, edit rng: Rng) {
   }
 }
 
+fn is_lost(game: Game) -> Bool { solver.shortest_plan(game.farm, game.moves_left()) is none }
+
 fn take_step(tab: BrowserTab, edit model: Model, step: Step) {
   other = if model.place == :stop(0) { Place.stop(1) } else { Place.stop(0) }
   match step {
@@ -39,6 +42,11 @@ fn take_step(tab: BrowserTab, edit model: Model, step: Step) {
     :restart => {
       tab.press("r")
       model = opened(model.place)
+    }
+    :rewind => {
+      wait(2s)
+      for key in ["h", "w"] { tab.press(key) }
+      while is_lost(model.game) { model.game.undo() }
     }
     :choose_same => {
       choose(tab, "{model.place.code()}. {words.title(model.place)}")
