@@ -52,7 +52,8 @@ pub live status = if @replay is none { @game.status() } else { :playing }
 pub live can_move = @replay is none and @status == :playing
 
 // Rewind is offered only once the player has been told that the farm is lost.
-pub live offers_rewind = (@status == :caught or @hint == :too_late) and @season?.is_finished() != true
+pub live offers_rewind =
+  (@status == :caught or @hint == :too_late) and @season?.is_finished() != true
 
 // The crank that the player is pointing at.
 pub var aim: Crank? = none
@@ -120,9 +121,14 @@ pub fn restart() {
 
 pub fn rewind() {
   if not @offers_rewind { return }
-  if edit @outing is :farm(open) { open.rewind() } else if not take_step(:rewind) { return }
+  if @outing is :farm(_) { rewind_for_free() } else if not take_step(:rewind) { return }
   if edit @outing is :season(open) { open.show_paid_hint() }
   @aim = none
+}
+
+// The page's claims let this off too, so it should do no more than this.
+fn rewind_for_free() {
+  if edit @outing is :farm(open) { open.rewind() } else { panic("a season takes steps") }
 }
 
 // Every step of a season is taken here, and stored at once. Returns false if it isn't taken. A tab

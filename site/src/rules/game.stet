@@ -1,5 +1,5 @@
 // One attempt at a puzzle.
-import ./farm { Crank, Farm, played, turns, wakes_cancel_at }
+import ./farm { Crank, Farm, can_align, played, turns, wakes_cancel_at }
 import ./puzzle { Puzzle }
 
 pub type Status = playing | aligned | caught
@@ -102,6 +102,24 @@ pub fn Game.restart(edit self) {
 
   @cranks.clear()
   @farm = @puzzle.start
+}
+
+// Whether the farm could still be aligned in time once its first `made` moves had been made.
+pub spec fn Game.was_winnable(self, made: Int) -> Bool {
+  require 0 <= made <= @cranks.size
+
+  can_align(played(@puzzle.start, @cranks[..made]), @puzzle.solution.size + 2 - made)
+}
+
+pub spec fn Game.is_lost(self) -> Bool { not can_align(@farm, @moves_left()) }
+
+// This game has just the first moves of a lost one, and as many of them as leave it winnable.
+pub spec fn Game.is_rewound_from(self, lost: Game) -> Bool {
+  @puzzle == lost.puzzle
+    and @cranks.size < lost.cranks.size
+    and @cranks == lost.cranks[..@cranks.size]
+    and not @is_lost()
+    and every made in @cranks.size + 1..=lost.cranks.size { not lost.was_winnable(made) }
 }
 
 // Three stars for par, and one fewer for each move over it.

@@ -87,6 +87,11 @@ pub fn Season.allows(self, step: Step) -> Bool {
       :undo | :restart =>
         result == (@spares > 0 and @visit.game.cranks.size > 0 and @visit.game.stars() is none)
       :go_on => result == (@visit.game.stars() is not none or @visit.game.moves_left() == 0)
+      // It takes two spares, and is refused unless the player has been told that the farm is lost.
+      :rewind => result
+        == (@spares >= 2
+          and @visit.game.is_lost()
+          and (@is_hint_paid or @visit.game.moves_left() == 0))
       else => true
     }
   }
@@ -114,7 +119,7 @@ pub fn Season.apply(edit self, step: Step) -> Bool {
       :undo => was.cranks.size > 0 and @visit.game.cranks == was.cranks[..was.cranks.size - 1]
       :restart => was.cranks.size > 0 and @visit.game.cranks.is_empty()
       :hint => @visit.game == was and not old @is_hint_paid
-      :rewind => was.cranks.size > @visit.game.cranks.size
+      :rewind => @visit.game.is_rewound_from(was)
       :go_on => @scores == old @scores + [was.stars() else 0]
         and (@is_finished() or @visit.game.cranks.is_empty())
     }
@@ -134,6 +139,7 @@ pub fn Season.apply(edit self, step: Step) -> Bool {
     :restart => @visit.restart()
     :hint => {}
     :rewind => {
+      @show_paid_hint()
       @visit.rewind()
 
       // Like any paid hint, this one shows only when it's asked for, and so not after a reload.

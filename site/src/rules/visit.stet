@@ -61,12 +61,34 @@ pub fn Visit.ask_for_hint(edit self) {
 pub fn Visit.drop_hint(edit self) { @hint = none }
 
 // Takes back the fewest moves after which the farm can be aligned in time, and gives the hint
-// there.
+// there. It does nothing unless the game is caught, or its hint says that it's too late.
 pub fn Visit.rewind(edit self) {
+  claim if (old @game).status() == :caught or (old @hint) == :too_late {
+    @place == old @place and @game.is_rewound_from(old @game) and @hint is some(:next(_, _))
+  } else {
+    self == old self
+  }
+
+  // Nobody loses a move from a game that they could still win, or have won.
+  claim if not (old @game).is_lost() { self == old self }
+  claim terminates
+
+  if @game.status() != :caught and @hint != :too_late { return }
+
   // It ends at the start at the latest, since every farm can be aligned from there.
-  while @hint is none or @hint == :too_late {
+  loop {
+    invariant @place == old @place and @game.cranks.size <= old @game.cranks.size
+    invariant @game.cranks == (old @game.cranks)[..@game.cranks.size]
+    invariant every made in @game.cranks.size + 1..=old @game.cranks.size {
+      not (old @game).was_winnable(made)
+    }
+
+    invariant @game.is_lost()
+    decreases @game.cranks.size
+
     @undo()
     @ask_for_hint()
+    if @hint != :too_late { return }
   }
 }
 

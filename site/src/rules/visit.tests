@@ -38,6 +38,7 @@ fn after_orders(code: Str, orders: Str) -> Visit {
 // The moves that remain, and those that the hint says are needed.
 fn rewound(code: Str, orders: Str) -> (Int, Int) {
   var visit = after_orders(code, orders)
+  if visit.game.status() == :playing { visit.ask_for_hint() }
   visit.rewind()
   some(:next(_, moves)) = visit.hint else panic("there's no way on")
   (visit.game.cranks.size, moves)
@@ -51,6 +52,12 @@ test rewound {
   "1", "A left"                                 => (0, 1)
   // Only the very last move was a slip.
   "1", "F left, F right, A left"                => (2, 1)
+}
+
+test "a lost game isn't rewound until a hint has said so" {
+  var visit = after_orders("1", "A left")
+  visit.rewind()
+  expect visit == after_orders("1", "A left")
 }
 
 // Tries every way of playing on, without the solver.
@@ -81,7 +88,7 @@ test "Rewind stops where a search of every plan first finds a win, and its hints
     _ = visit.crank(if rng.below(3) == 0 { right } else { stray })
   }
 
-  if can_win(visit.game) { return }
+  if visit.game.status() == :playing { visit.ask_for_hint() }
   var expected = copy visit.game
   while not can_win(expected) { expected.undo() }
   visit.rewind()
