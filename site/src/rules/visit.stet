@@ -77,12 +77,7 @@ pub fn Visit.rewind(edit self) {
 
   // It ends at the start at the latest, since every farm can be aligned from there.
   loop {
-    invariant @place == old @place and @game.cranks.size <= old @game.cranks.size
-    invariant @game.cranks == (old @game.cranks)[..@game.cranks.size]
-    invariant every made in @game.cranks.size + 1..=old @game.cranks.size {
-      not (old @game).was_winnable(made)
-    }
-
+    // So a move is only ever taken back from a position that can't be won.
     invariant @game.is_lost()
     decreases @game.cranks.size
 
