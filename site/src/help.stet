@@ -45,7 +45,7 @@ pub view Help(on.close, children: view()) {
         "You have five spares for the whole season. Undo, Restart and Hint cost one each, and "
         "Rewind costs two. A hint that you've paid for is free until you make a move or take one back."
       </li>
-      <li>"A win is final. If you're caught, pay to Undo or Restart, or go on with no stars."</li>
+      <li>"A win is final. If you're caught, pay to take moves back, or go on with no stars."</li>
       <li>"You get one try. This browser keeps each season just as you left it."</li>
     </ul>
     <h3>"Keys"</h3>
