@@ -46,6 +46,11 @@ pub fn figures(tab: BrowserTab) -> List<Text> { tab.texts(css("dd")) }
 // A season's spares, and its stars so far.
 pub fn standing(tab: BrowserTab) -> Text { tab.texts(css(".standing span")).join(", ") }
 
+// The farm, how many turbines face the storm, the moves, the spares and the stars.
+pub fn card(tab: BrowserTab) -> Text {
+  "{heading(tab)[0]}, {figures(tab)[..2].join(", ")}, {standing(tab)}"
+}
+
 pub fn facings(tab: BrowserTab) -> List<Text> {
   List.filled_by(tab.count(css(".pair")), i => tab.name_of(css(".pair:nth-child({i + 1})")))
 }

@@ -2,18 +2,13 @@
 import json
 import test_tabs { BrowserTab, css, open_blank_tab, wait }
 import ./player {
-  choose, crank, figures, heading, is_warning, open, reload, report, shelve, standing,
+  card, choose, crank, figures, heading, is_warning, open, reload, report, shelve, standing,
 }
 import ./rules/seasons_played { scoring }
 
 with test_tabs
 
 const address = "/?farm=season-12"
-
-// The farm, how many turbines face the storm, the moves, the spares and the stars.
-fn card(tab: BrowserTab) -> Text {
-  "{heading(tab)[0]}, {figures(tab)[..2].join(", ")}, {standing(tab)}"
-}
 
 test "a season comes back as it stood after a reload, Continue, Back or closing its tab" {
   set_time_limit(3m)

@@ -1,0 +1,99 @@
+// The card's buttons change places as the squall arrives, and a press may be on its way by then.
+import json
+import test_tabs { BoundingBox, BrowserTab, css, open_blank_tab, wait }
+import ./picture/camera { Point }
+import ./player { card, report, shelve }
+import ./rules/farm { Crank }
+import ./rules/kept { Kept }
+import ./rules/season { Season }
+
+with test_tabs
+
+type Pointer = mouse | finger
+
+const slip = Crank { turbine: 0, side: :left }
+const caught = "Farm 1 of 7, 2 of 10, 4, 5 spares, 0 stars"
+
+// Season 12, whose first farm is Breeze 84, with A cranked left this many times.
+fn season_after(moves: Int) -> Season {
+  var season = Season(12)
+  for _ in 0..moves { expect season.apply(:crank(slip)) }
+  season
+}
+
+// Leaves the cascade of the fourth and last move playing, on a laptop or on a phone.
+fn about_to_be_caught(code: Str, pointer: Pointer) -> BrowserTab {
+  tab = open_blank_tab()
+  if pointer == :finger { tab.add_touch_screen() }
+  if pointer == :finger { tab.resize(390, 800) } else { tab.resize(1280, 720) }
+  tab.set_frame_rate(4)
+  shelve(tab, season_after(3))
+  tab.store(:tab, "game", json.encode(Kept.of(season_after(3).visit, code)))
+  tab.visit("/?farm={code}")
+  wait(250ms)
+  tab.click("Crank A left")
+  tab
+}
+
+// It comes with a frame, and those are 250 ms apart.
+fn wait_for_verdict(tab: BrowserTab) {
+  for _ in 0..8 {
+    wait(250ms)
+    if tab.count(css(".verdict")) > 0 { return }
+  }
+
+  panic("there's no verdict")
+}
+
+fn middle_of(box: BoundingBox) -> Point {
+  Point { x: box.x + box.width / 2.0, y: box.y + box.height / 2.0 }
+}
+
+fn press(tab: BrowserTab, pointer: Pointer, point: Point) {
+  if pointer == :finger {
+    tab.finger_down(css("main"), point.x, point.y)
+    tab.finger_up()
+  } else {
+    tab.point_at(css("main"), point.x, point.y)
+    tab.pointer_down()
+    tab.pointer_up()
+  }
+}
+
+test "a press that was meant for Restart or Hint neither gives up the farm nor buys a Rewind" {
+  set_time_limit(3m)
+  pointer = each(Pointer.mouse, :finger)
+  tab = about_to_be_caught("season-12", pointer)
+  meant = middle_of(tab.bounding_box(each("Restart", "Hint")))
+  wait_for_verdict(tab)
+  wait(200ms)
+  press(tab, pointer, meant)
+  expect card(tab) == caught
+}
+
+test "a second after the verdict, one press goes on or rewinds" {
+  set_time_limit(3m)
+  pointer = each(Pointer.mouse, :finger)
+  (tool, after) = each(
+    ("Next farm", "Farm 2 of 7, 4 of 10, 0, 5 spares, 0 stars"),
+    ("Rewind", "Farm 1 of 7, 4 of 10, 0, 3 spares, 0 stars"),
+  )
+
+  tab = about_to_be_caught("season-12", pointer)
+  wait_for_verdict(tab)
+  wait(1s)
+  press(tab, pointer, middle_of(tab.bounding_box(tool)))
+  expect card(tab) == after
+  expect report(tab).starts_with("Hint: Crank D right") == (tool == "Rewind")
+}
+
+test "keys work as soon as the verdict shows" {
+  set_time_limit(3m)
+  tab = about_to_be_caught("season-12", :mouse)
+  wait_for_verdict(tab)
+  wait(200ms)
+  key = each("w", "enter", "space")
+  if key == "w" { tab.press(key) } else { tab.press_in("Rewind", key) }
+  expect card(tab) == "Farm 1 of 7, 4 of 10, 0, 3 spares, 0 stars"
+  expect report(tab).starts_with("Hint: Crank D right")
+}
