@@ -2,7 +2,7 @@
 import json
 import test_tabs { BoundingBox, BrowserTab, css, open_blank_tab, wait }
 import ./picture/camera { Point }
-import ./player { card, report, shelve }
+import ./player { card, figures, report, shelve }
 import ./rules/farm { Crank }
 import ./rules/kept { Kept }
 import ./rules/season { Season }
@@ -49,13 +49,15 @@ fn middle_of(box: BoundingBox) -> Point {
   Point { x: box.x + box.width / 2.0, y: box.y + box.height / 2.0 }
 }
 
-fn press(tab: BrowserTab, pointer: Pointer, point: Point) {
+fn press(tab: BrowserTab, pointer: Pointer, point: Point, held_for: Duration = 0s) {
   if pointer == :finger {
     tab.finger_down(css("main"), point.x, point.y)
+    wait(held_for)
     tab.finger_up()
   } else {
     tab.point_at(css("main"), point.x, point.y)
     tab.pointer_down()
+    wait(held_for)
     tab.pointer_up()
   }
 }
@@ -96,4 +98,71 @@ test "keys work as soon as the verdict shows" {
   if key == "w" { tab.press(key) } else { tab.press_in("Rewind", key) }
   expect card(tab) == "Farm 1 of 7, 4 of 10, 0, 3 spares, 0 stars"
   expect report(tab).starts_with("Hint: Crank D right")
+}
+
+type News = cascade_ends | reload | other_tab
+
+// Each is a way to be shown as caught without having pressed anything on the card.
+fn be_caught(tab: BrowserTab, news: News) {
+  match news {
+    :cascade_ends => wait_for_verdict(tab)
+    :reload => tab.reload()
+    :other_tab => {
+      shelve(tab, season_after(3))
+      shelve(tab, season_after(4))
+    }
+  }
+}
+
+test "for half a second after the squall no press on the row does anything, and then one does" {
+  set_time_limit(3m)
+  pointer = each(Pointer.mouse, :finger)
+  (code, news) = each(
+    ("season-12", News.cascade_ends),
+    ("season-12", News.reload),
+    ("season-12", News.other_tab),
+    ("breeze-84", News.cascade_ends),
+  )
+
+  tab = about_to_be_caught(code, pointer)
+  be_caught(tab, news)
+  shown = tab.screen()
+  for pause in [0ms, 480ms] {
+    wait(pause)
+    for button in tab.bounding_boxes(css(".tools button")) {
+      press(tab, pointer, middle_of(button))
+      expect tab.screen() == shown
+
+      // Or the next Enter would press it.
+      expect tab.count(css(".tools :focus")) == 0
+    }
+  }
+
+  wait(20ms)
+  press(tab, pointer, middle_of(tab.bounding_box("Undo")))
+  expect figures(tab)[1] == "3"
+}
+
+test "a press that began too early does nothing when it ends, however late that is" {
+  set_time_limit(3m)
+  (pointer, tool) = each(
+    (Pointer.mouse, "Next farm"),
+    (Pointer.mouse, "Rewind"),
+    (Pointer.finger, "Next farm"),
+    (Pointer.finger, "Rewind"),
+  )
+
+  tab = about_to_be_caught("season-12", pointer)
+  wait_for_verdict(tab)
+  wait(400ms)
+  press(tab, pointer, middle_of(tab.bounding_box(tool)), held_for: each(150ms, 1s))
+  expect card(tab) == caught
+}
+
+test "a press on Restart that's held while the squall arrives buys nothing else" {
+  set_time_limit(3m)
+  pointer = each(Pointer.mouse, :finger)
+  tab = about_to_be_caught("season-12", pointer)
+  press(tab, pointer, middle_of(tab.bounding_box("Restart")), held_for: 2500ms)
+  expect card(tab) == caught
 }
