@@ -159,6 +159,7 @@ test "all that a season's card says fits every window, and leaves the island as 
   shelve(tab, season)
   tab.resize(360, 640)
   tab.visit("/?farm=season-88888")
+  wait(500ms)
   if not button.is_empty() { tab.tap(button) }
   expect report(tab).ends_with(ending)
   expect faults_in_any_window(tab) == []

@@ -1,7 +1,9 @@
 // The card that says how the farm is doing.
+import browser
 import icons { Icon }
 import ./play
 import ./rules/season { Season, Step, farm_count }
+import ./tools
 import ./verdict { SeasonResult, Verdict }
 import ./words
 
@@ -12,7 +14,12 @@ live lesson = if play.season is some(season) {
 }
 
 pub view Panel() {
-  <section class="panel glass" aria-label="This farm">
+  <section
+    class="panel glass"
+    aria-label="This farm"
+    on.mount={tools.drop_early_presses(element)}
+    on.pointerdown={tools.begin_press(event.time_stamp)}
+  >
     <hgroup>
       if play.season is some(season) {
         <p>{words.progress(season)}</p>

@@ -80,6 +80,7 @@ test "two tabs that both press Rewind pay for it once, even if one has missed th
   tabs[0].close()
   tabs[1].store(:local, "season/12", caught)
   tabs[1].store(:local, "season/12", rewound, is_heard: false)
+  wait(500ms)
   tabs[1].click("Rewind")
   expect card(tabs[1]) == "Farm 1 of 7, 4 of 10, 0, 3 spares, 0 stars"
   expect tabs[1].stored(:local, "season/12") == rewound

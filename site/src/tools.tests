@@ -1,4 +1,3 @@
-// The card's buttons change places as the squall arrives, and a press may be on its way by then.
 import json
 import test_tabs { BoundingBox, BrowserTab, css, open_blank_tab, wait }
 import ./picture/camera { Point }
