@@ -1,14 +1,24 @@
 // What the page's tests do and read.
 import json
 import test_tabs { BrowserTab, css, open_blank_tab, wait }
+import ./picture/camera { Camera, Frame, Point }
 import ./rules/diary { Diary }
+import ./rules/farm { Farm }
 import ./rules/season { Season }
 
+pub type Pointer = mouse | finger
+
 // Every frame has to be painted, so the tests run at a low rate.
-pub fn open(address: Str) -> BrowserTab {
+pub fn blank_tab_for(pointer: Pointer) -> BrowserTab {
   tab = open_blank_tab()
+  if pointer == :finger { tab.add_touch_screen() }
   tab.resize(1280, 720)
   tab.set_frame_rate(4)
+  tab
+}
+
+pub fn open(address: Str, pointer: Pointer = :mouse) -> BrowserTab {
+  tab = blank_tab_for(pointer)
   tab.visit(address)
   wait(500ms)
   tab
@@ -30,6 +40,24 @@ pub fn crank(tab: BrowserTab, orders: [Str]) {
     tab.click("Crank {order}")
     wait(2s)
   }
+}
+
+pub fn press(tab: BrowserTab, pointer: Pointer, point: Point, held_for: Duration = 0s) {
+  if pointer == :finger {
+    tab.finger_down(css("main"), point.x, point.y)
+    wait(held_for)
+    tab.finger_up()
+  } else {
+    tab.point_at(css("main"), point.x, point.y)
+    tab.pointer_down()
+    wait(held_for)
+    tab.pointer_up()
+  }
+}
+
+pub fn lens_on(tab: BrowserTab, farm: Farm) -> Camera {
+  box = tab.bounding_box(css(".field"))
+  Camera(farm.pads(), Frame { left: box.x, top: box.y, width: box.width, height: box.height })
 }
 
 // The tile is named as in "1. First Gust".

@@ -2,7 +2,7 @@
 import test_tabs { BrowserTab, css, wait }
 import ./picture/camera { spot_of, tilt }
 import ./picture/motion { yaw_of }
-import ./player { crank, open, report }
+import ./player { crank, lens_on, open, report }
 import ./rules/farm { Crank, Farm }
 import ./rules/tour
 import ./rules/wild
@@ -25,11 +25,6 @@ fn open_still(address: Str) -> BrowserTab {
   tab.set_reduced_motion(true)
   wait(1s)
   tab
-}
-
-fn lens_on(tab: BrowserTab, farm: Farm) -> Camera {
-  box = tab.bounding_box(css(".field"))
-  Camera(farm.pads(), Frame { left: box.x, top: box.y, width: box.width, height: box.height })
 }
 
 // The point that's `across` and `down` from a turbine's foot, in the camera's units.

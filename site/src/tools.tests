@@ -1,14 +1,12 @@
 import json
-import test_tabs { BoundingBox, BrowserTab, css, open_blank_tab, wait }
+import test_tabs { BoundingBox, BrowserTab, css, wait }
 import ./picture/camera { Point }
-import ./player { card, figures, report, shelve }
+import ./player { Pointer, blank_tab_for, card, figures, press, report, shelve }
 import ./rules/farm { Crank }
 import ./rules/kept { Kept }
 import ./rules/season { Season }
 
 with test_tabs
-
-type Pointer = mouse | finger
 
 const slip = Crank { turbine: 0, side: :left }
 const caught = "Farm 1 of 7, 2 of 10, 4, 5 spares, 0 stars"
@@ -22,10 +20,8 @@ fn season_after(moves: Int) -> Season {
 
 // Leaves the cascade of the fourth and last move playing, on a laptop or on a phone.
 fn about_to_be_caught(code: Str, pointer: Pointer) -> BrowserTab {
-  tab = open_blank_tab()
-  if pointer == :finger { tab.add_touch_screen() }
-  if pointer == :finger { tab.resize(390, 800) } else { tab.resize(1280, 720) }
-  tab.set_frame_rate(4)
+  tab = blank_tab_for(pointer)
+  if pointer == :finger { tab.resize(390, 800) }
   shelve(tab, season_after(3))
   tab.store(:tab, "game", json.encode(Kept.of(season_after(3).visit, code)))
   tab.visit("/?farm={code}")
@@ -46,19 +42,6 @@ fn wait_for_verdict(tab: BrowserTab) {
 
 fn middle_of(box: BoundingBox) -> Point {
   Point { x: box.x + box.width / 2.0, y: box.y + box.height / 2.0 }
-}
-
-fn press(tab: BrowserTab, pointer: Pointer, point: Point, held_for: Duration = 0s) {
-  if pointer == :finger {
-    tab.finger_down(css("main"), point.x, point.y)
-    wait(held_for)
-    tab.finger_up()
-  } else {
-    tab.point_at(css("main"), point.x, point.y)
-    tab.pointer_down()
-    wait(held_for)
-    tab.pointer_up()
-  }
 }
 
 test "a press that was meant for Restart or Hint neither gives up the farm nor buys a Rewind" {

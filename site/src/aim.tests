@@ -1,0 +1,87 @@
+// Which crank a point of the island picks.
+import test_tabs { BrowserTab, css, wait }
+import ./picture/camera { Camera, Point, spot_of }
+import ./player { Pointer, card, crank, figures, lens_on, open, press, report }
+import ./rules/compass { Side }
+import ./rules/farm { Crank, Farm, Turbine }
+import ./rules/place { Place }
+import ./words
+
+with test_tabs
+
+fn start_of(code: Str) -> Farm {
+  (Place.from_code(code) else panic("{code} names no farm")).puzzle().start
+}
+
+// Where a turbine is painted, in pixels. This doesn't use the measures that the buttons do.
+data Figure { foot: Point, unit: F64, letter: Point, letter_radius: F64 }
+
+fn figure_of(turbine: Turbine, lens: Camera) -> Figure {
+  (foot, unit) = (lens.project(spot_of(turbine.pad)), lens.scale(F64(turbine.pad.row)))
+  letter_radius = max(0.0875 * unit, 7.7)
+  Figure { foot, unit, letter: foot + Point { y: 0.2016 * unit + letter_radius }, letter_radius }
+}
+
+fn Figure.half_of_letter(self, side: Side) -> Point {
+  @letter + Point { x: F64(side.step) * @letter_radius / 2.0 }
+}
+
+// The start of the preview that a pointer gets at this point, such as "Crank A left:".
+fn pick(tab: BrowserTab, pointer: Pointer, point: Point) -> Text {
+  if pointer == :finger {
+    press(tab, pointer, point)
+  } else {
+    tab.point_at(css("main"), point.x, point.y)
+  }
+
+  tab.texts(css(".report strong")).join("")
+}
+
+// A finger's preview lasts until its button loses the focus.
+fn look_away(tab: BrowserTab, pointer: Pointer) {
+  if pointer == :finger { tab.focus("Farms") } else { tab.hover(css("h1")) }
+}
+
+test "the left half of the letter that a hint names previews its crank, and then makes it" {
+  set_time_limit(2m)
+  (pointer, width, height) = each((Pointer.mouse, 1280, 720), (Pointer.finger, 390, 664))
+  tab = open("/?farm=season-12", pointer: pointer)
+  tab.resize(width, height)
+  crank(tab, ["D right"])
+  tab.click("Hint")
+  start = start_of("breeze-84")
+  point = figure_of(start.turbines[0], lens_on(tab, start)).half_of_letter(:left)
+  expect pick(tab, pointer, point) == "Crank A left:"
+  expect report(tab).starts_with("Crank A left: A, D, E, G and I will turn. Wakes cancel at H.")
+  press(tab, pointer, point)
+  expect card(tab).ends_with("2, 4 spares, 3 stars")
+  wait(2s)
+  expect card(tab) == "Farm 1 of 7, 10 of 10, 2, 4 spares, 3 stars"
+}
+
+test "the side of a dial cranks its own turbine" {
+  tab = open("/?farm=12")
+  point = Point { x: 636.0, y: 339.0 }
+  expect pick(tab, :mouse, point) == "Crank D right:"
+  expect report(tab) == "Crank D right: D, J, O, P, R and S will turn."
+  press(tab, :mouse, point)
+  wait(2s)
+  expect figures(tab)[..2] == ["2 of 19", "1"]
+}
+
+test "each half of each letter previews its own crank, on the densest farms" {
+  set_time_limit(3m)
+  code = each("12", "tempest-88")
+  (tab, start) = (open("/?farm={code}"), start_of(code))
+  for (width, height) in [(1280, 720), (360, 640), (844, 390)] {
+    tab.resize(width, height)
+    lens = lens_on(tab, start)
+    for i, turbine in start.turbines {
+      look_away(tab, :mouse)
+      for side in Side.all {
+        expect pick(tab, :mouse, figure_of(turbine, lens).half_of_letter(side))
+          == "{words.order(Crank { turbine: i, side })}:"
+      }
+    }
+  }
+}
