@@ -1,7 +1,10 @@
 // Which crank a point of the island picks.
+import math { tau }
+import random { Rng }
 import test_tabs { BrowserTab, css, wait }
 import ./picture/camera { Camera, Point, spot_of }
-import ./player { Pointer, card, crank, figures, lens_on, open, press, report }
+import ./picture/motion { yaw_of }
+import ./player { Pointer, card, crank, figures, lens_on, open, press, report, windows }
 import ./rules/compass { Side }
 import ./rules/farm { Crank, Farm, Turbine }
 import ./rules/place { Place }
@@ -84,4 +87,71 @@ test "each half of each letter previews its own crank, on the densest farms" {
       }
     }
   }
+}
+
+type Part = letter | dial | needle | tower
+
+// A point near the edge of that part, which is where a mistake would show.
+fn Figure.point_on(self, part: Part, turbine: Turbine, edit rng: Rng) -> Point {
+  angle = if part == :needle { yaw_of(turbine.facing) } else { tau * rng.float() }
+  (across, down) = (angle.sin(), -angle.cos())
+  point = match part {
+    :letter => @letter + Point { x: across, y: down } * (@letter_radius - 0.7)
+    :dial => @foot + Point { x: across, y: 0.6 * down } * (0.3 * @unit - 0.7)
+    :needle => @foot + Point { x: across, y: 0.6 * down } * (0.336 * @unit)
+    :tower => @foot + Point { x: 0.12 * across, y: -0.6 * rng.float() } * @unit
+  }
+
+  Point { x: point.x.round(), y: point.y.round() }
+}
+
+// Whether this figure has something at the point, or all but, that's painted over such a part.
+fn Figure.may_hide(self, part: Part, point: Point) -> Bool {
+  (from_letter, from_foot) = (point - @letter, point - @foot)
+  from_letter.x.hypot(from_letter.y) < @letter_radius + 1.5
+    or (part == :tower and from_foot.x.hypot(from_foot.y / 0.6) < 0.36 * @unit + 2.0)
+}
+
+test "in every window, whatever part of a turbine is pointed at picks that side of that turbine" {
+  set_time_limit(5m)
+  (pointer, code) = each((Pointer.mouse, "12"), (Pointer.finger, "tempest-88"))
+  (tab, start) = (open("/?farm={code}", pointer: pointer), start_of(code))
+  var rng = random.new(Int(pointer)), wrong = List<Text>()
+  for (width, height) in windows {
+    tab.resize(width, height)
+    lens = lens_on(tab, start)
+    drawn = start.turbines.map(turbine => figure_of(turbine, lens))
+    for part in Part.all {
+      turbine = rng.below(drawn.size)
+      point = drawn[turbine].point_on(part, start.turbines[turbine], edit rng)
+      across = point.x - drawn[turbine].foot.x
+      if across.abs() < 1.0 { continue }
+      if drawn.any(other => other != drawn[turbine] and other.may_hide(part, point)) { continue }
+      look_away(tab, pointer)
+      meant = words.order(Crank { turbine, side: if across < 0.0 { :left } else { :right } })
+      picked = pick(tab, pointer, point)
+      if picked != "{meant}:" {
+        wrong.push("{width}x{height}, {part.name}: {picked} for {meant}")
+      }
+    }
+  }
+
+  expect wrong == [] and figures(tab)[1] == "0"
+}
+
+test "a round arrow that lies over another turbine's letter picks its own crank while it shows" {
+  set_time_limit(2m)
+  pointer = each(Pointer.mouse, :finger)
+  (tab, start) = (open("/?farm=12", pointer: pointer), start_of("12"))
+  tab.resize(360, 640)
+  lens = lens_on(tab, start)
+  tower_of_i = figure_of(start.turbines[8], lens).foot + Point { x: 4.0, y: -18.0 }
+  edge_of_d = figure_of(start.turbines[3], lens).letter + Point { x: 5.0, y: 3.0 }
+  expect pick(tab, pointer, tower_of_i) == "Crank I right:"
+  expect pick(tab, pointer, edge_of_d) == "Crank I left:"
+  look_away(tab, pointer)
+
+  // Any sooner, and it would be the second half of a double tap.
+  wait(750ms)
+  expect pick(tab, pointer, edge_of_d) == "Crank D right:"
 }
