@@ -2,6 +2,7 @@
 import icons { Icon }
 import ./cursor
 import ./picture/camera { Camera, spot_of }
+import ./picture/dial { Oval }
 import ./play
 import ./rules/compass { Side }
 import ./rules/farm { Crank, Turbine }
@@ -10,6 +11,9 @@ import ./words
 
 // A turbine's buttons are centered this many units up its tower.
 const middle_height = 0.32
+
+// An outline is this many pixels larger than what's painted, to take in the pixels at its edge.
+const leeway = 0.7
 
 // Only one of the buttons is in the Tab order, and the arrow keys move on from there.
 var last_focused: Crank? = none
@@ -41,23 +45,44 @@ pub view Handles(camera: Camera) {
 }
 
 // Together the buttons make a diamond. On staggered rows the diamonds tile the farm, and each one
-// covers its own turbine from foot to hub.
+// covers its own turbine from foot to hub. Its dial and its letter reach into its neighbors', so
+// those are laid over all of the diamonds.
 view Pair(index: Int, turbine: Turbine, camera: Camera) {
   live row = F64(turbine.pad.row)
+  live scale = camera.scale(@row)
   live foot = camera.project(spot_of(turbine.pad))
 
   <div
     class="pair"
     role="group"
     aria-label={words.facing(index, turbine.facing)}
-    style.left="{@foot.x}px"
-    style.top="{@foot.y - middle_height * camera.scale(@row)}px"
+    style.left="{@foot.x - camera.column_width(@row)}px"
+    style.top="{@foot.y - middle_height * @scale - camera.row_height(@row)}px"
     style.width="{2.0 * camera.column_width(@row)}px"
     style.height="{2.0 * camera.row_height(@row)}px"
-    style.font-size="{max(camera.scale(@row) * 0.24, 20.0)}px"
+    style.font-size="{max(@scale * 0.24, 20.0)}px"
   >
-    for side in Side.all { <Handle crank={Crank { turbine: index, side }}/> }
+    for side in Side.all {
+      <Handle crank={Crank { turbine: index, side }}>
+        <Outline part="dial" ovals={dial.outline(turbine.facing, @scale)} scale={@scale}/>
+        <Outline part="letter" ovals={[dial.badge(@scale)]} scale={@scale}/>
+      </Handle>
+    }
   </div>
+}
+
+// It's there to be pressed, and isn't seen. Each button keeps the half that's on its own side.
+view Outline(part: Literal, ovals: [Oval], scale: F64) {
+  <svg class="outline {part}" aria-hidden="true">
+    for i, oval in ovals key i {
+      <ellipse
+        cx={oval.center.x}
+        cy={oval.center.y + middle_height * scale}
+        rx={oval.across + leeway}
+        ry={oval.down + leeway}
+      />
+    }
+  </svg>
 }
 
 // The tip of a finger or a pen leaves the button as it's lifted, just before its click. So
@@ -69,7 +94,7 @@ fn is_pointing(event: PointerEvent) -> Bool {
   not event.touch and not (event.pen and event.pressure > 0.0)
 }
 
-view Handle(crank: Crank) {
+view Handle(crank: Crank, children: view()) {
   <button
     class="plain handle {crank.side.name}"
     id={id_of(crank)}
@@ -88,8 +113,11 @@ view Handle(crank: Crank) {
       play.press(crank, is_tip(event))
     }
   >
-    <span>
-      <Icon name={if crank.side == :left { icons.rotate_ccw } else { icons.rotate_cw }}/>
+    children()
+    <span class="arrow-frame">
+      <span class="arrow">
+        <Icon name={if crank.side == :left { icons.rotate_ccw } else { icons.rotate_cw }}/>
+      </span>
     </span>
   </button>
 }

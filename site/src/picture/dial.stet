@@ -9,6 +9,8 @@ import ./wakes { color_of }
 
 const radius = 0.3
 const needle_length = radius * 1.12
+const thickness = 0.025
+const rim_width = 0.018
 
 const ink = "#16303c"
 const paper = "#fbf8ef"
@@ -21,9 +23,9 @@ pub fn color_for(facing: Facing) -> Str {
 fn toward(yaw: F64, distance: F64) -> Point { at(yaw.sin(), -yaw.cos() * tilt) * distance }
 
 pub fn draw_face(pen: Pen, color: Str) {
-  fill_oval(pen, at(0.0, 0.025), radius, radius * tilt, ink)
+  fill_oval(pen, at(0.0, thickness), radius, radius * tilt, ink)
   fill_oval(pen, at(0.0, 0.0), radius, radius * tilt, "#28495a")
-  pen.line_width = 0.018
+  pen.line_width = rim_width
   pen.stroke_style = color
   pen.stroke()
   for notch in 0..notches {
@@ -72,13 +74,35 @@ pub fn draw_standoff(pen: Pen) {
   stroke_line(pen, [middle - at(0.0, 0.05), middle + at(0.0, 0.05)], 0.018, paper)
 }
 
-// The letter hangs below the dial, clear of a needle that points at it. Text is drawn in pixels and
-// not in units, since browsers round very small fonts.
+// In pixels from a turbine's foot.
+pub data Oval { center: Point, across: F64, down: F64 }
+
+// Between them these cover a dial: its face, and the tip of its needle, which overhangs the rim.
+pub fn outline(facing: Facing, scale: F64) -> List<Oval> {
+  (rim, tip) = (rim_width / 2.0, 0.028 * scale)
+  [
+    Oval {
+      center: at(0.0, (thickness - rim) / 2.0) * scale,
+      across: (radius + rim) * scale,
+      down: (radius * tilt + (thickness + rim) / 2.0) * scale,
+    },
+    Oval { center: toward(yaw_of(facing), needle_length) * scale, across: tip, down: tip },
+  ]
+}
+
+fn font_size(scale: F64) -> F64 { max(scale * 0.125, 11.0) }
+
+// The letter's disc hangs below the dial, clear of a needle that points at it.
+pub fn badge(scale: F64) -> Oval {
+  across = font_size(scale) * 0.7
+  Oval { center: at(0.0, needle_length * tilt * scale + across), across, down: across }
+}
+
+// Text is drawn in pixels and not in units, since browsers round very small fonts.
 pub fn draw_name(pen: Pen, name: Str, foot: Point, scale: F64, swing: Side?) {
-  size = max(scale * 0.125, 11.0)
-  badge_radius = size * 0.7
-  center = foot + at(0.0, needle_length * tilt * scale + badge_radius)
-  fill_disc(pen, center, badge_radius, swing.map(side => color_of(side).css()) else paper)
+  (size, disc) = (font_size(scale), badge(scale))
+  center = foot + disc.center
+  fill_disc(pen, center, disc.across, swing.map(side => color_of(side).css()) else paper)
   pen.font = "700 {size.round()}px system-ui, sans-serif"
   pen.text_align = :center
   pen.text_baseline = :middle
