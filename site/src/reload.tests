@@ -1,7 +1,7 @@
 // A tab keeps its game through a reload.
-import test_tabs { css, open_blank_tab, wait }
+import test_tabs { BrowserTab, css, open_blank_tab, wait }
 import ./player {
-  choose, countdown, crank, facings, figures, has_notice, is_warning, open, reload, report,
+  choose, countdown, crank, facings, figures, has_notice, heading, is_warning, open, reload, report,
 }
 
 with test_tabs
@@ -130,4 +130,47 @@ test "if storage fills up during a game, a reload doesn't go back to an earlier 
   expect figures(tab)[1] == "3" and not is_warning(tab)
   reload(tab)
   expect figures(tab) == ["0 of 7", "0", "2"]
+}
+
+// The first farm has stars, and a second game there has one move.
+fn replaying_first_farm(address: Str) -> BrowserTab {
+  tab = open(address)
+  crank(tab, ["A right"])
+  tab.click("Restart")
+  crank(tab, ["B left"])
+  tab
+}
+
+fn shown(tab: BrowserTab) -> Text { "{heading(tab)[1]}, {figures(tab)[..2].join(", ")}" }
+
+test "at an address that names no farm, a game comes back even if its farm has stars" {
+  set_time_limit(2m)
+  (address, is_stray) = each(("/", false), ("/?farm=99", true))
+  tab = replaying_first_farm(address)
+  reload(tab)
+  expect shown(tab) == "First Gust, 3 of 7, 1" and not has_notice(tab)
+  tab.click("Farms")
+  expect tab.is_visible("3 of 36 stars")
+  tab.click("Close")
+  tab.click("Undo")
+  crank(tab, ["A right"])
+  reload(tab)
+  expect shown(tab) == "Crooked Lane, 0 of 7, 0" and has_notice(tab) == is_stray
+}
+
+test "with no move to bring back, or on arriving from another address, the tour goes on" {
+  set_time_limit(3m)
+  (left_at, way) = each(
+    ("/", "Undo"),
+    ("/?farm=1", "/"),
+    ("/", "/?farm=99"),
+    ("/?farm=99", "/"),
+    ("/?farm=99", "/?farm=98"),
+    ("/?from=friend", "/"),
+  )
+
+  tab = replaying_first_farm(left_at)
+  if way == "Undo" { tab.click(way) } else { tab.visit(way) }
+  if way == "Undo" { tab.reload() }
+  expect shown(tab) == "Crooked Lane, 0 of 7, 0"
 }
