@@ -5,7 +5,7 @@ import storage
 import ./rules/destination { Destination, is_stray }
 import ./rules/diary { first_free }
 import ./rules/farm { Crank }
-import ./rules/kept { Kept, resume }
+import ./rules/kept { Kept, open_at }
 import ./rules/logbook { Logbook }
 import ./rules/place { Place }
 import ./rules/replay { Replay }
@@ -216,7 +216,7 @@ const game_key = "game"
 fn recall() -> Outing {
   left = json.try_decode<Kept>(Storage.get(:tab, game_key) else "")
   match @addressed {
-    :farm(named) => :farm(resume(named, @asked_for, left))
+    :farm(_) => :farm(open_at(@asked_for, @home, left))
     :season(number) => :season(shelf.fetch(number))
   }
 }

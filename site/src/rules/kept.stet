@@ -63,6 +63,22 @@ pub fn resume(place: Place, asked_for: Str, kept: Kept?) -> Visit {
   if visit.game.status() == :aligned { fresh } else { visit }
 }
 
+// The game that the page opens with, outside a season. `home` is where the tour has got to.
+pub fn open_at(asked_for: Str, home: Place, kept: Kept?) -> Visit {
+  resume(Place.from_code(asked_for) else home, asked_for, kept)
+}
+
+// A reload loses no move of an unwon game, whatever its address and whichever farms have stars.
+pub proof fn reload_loses_no_move(left: Visit, asked_for: Str, home: Place) {
+  require Place.from_code(asked_for) is none or Place.from_code(asked_for) == left.place
+  require left.game.status() != :aligned and not left.game.cranks.is_empty()
+
+  spec back = open_at(asked_for, home, Kept.of(left, asked_for))
+  claim back.place == left.place and back.game == left.game
+
+  code_reads_back(left.place)
+}
+
 // What the page starts with at `place`, if it had last kept `left`.
 spec fn reopened(left: Visit, left_at: Str, place: Place, asked_for: Str) -> Game {
   resume(place, asked_for, Kept.of(left, left_at)).game
