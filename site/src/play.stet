@@ -1,4 +1,5 @@
 // The game that's being played, and what the player is doing to it.
+import browser
 import json
 import router
 import storage
@@ -18,7 +19,8 @@ live saved = storage.slot("logbook", Logbook())
 pub live logbook = @saved.value
 
 // The address names the farm, so it can be shared and Back works. An address that names none gets
-// the one that the player had got to when the page opened.
+// the one that the player had got to when the page opened, unless a reload has a game to bring
+// back.
 var home = @logbook.resume_at()
 live asked_for = router.query("farm") else ""
 live addressed = Destination.from_code(@asked_for) else Destination.farm(@home)
@@ -26,7 +28,7 @@ live addressed = Destination.from_code(@asked_for) else Destination.farm(@home)
 // A season holds its own visit, so nothing here can undo or hint in it without paying.
 type Outing = farm(Visit) | season(Season)
 
-var outing = recall()
+var outing = recall(not has_just_arrived())
 pub live season: Season? = if @outing is :season(open) { open } else { none }
 
 live visit = match @outing {
@@ -196,12 +198,14 @@ pub fn go_on() {
 }
 
 task follow_address {
-  restart on @addressed
-
-  if @addressed == @opened { return }
-  match @addressed {
-    :farm(named) => begin(:farm(Visit(named)))
-    :season(number) => begin(:season(shelf.fetch(number)))
+  loop {
+    followed = @asked_for
+    await until @asked_for != followed
+    if @addressed == @opened { continue }
+    match @addressed {
+      :farm(named) => begin(:farm(Visit(named)))
+      :season(number) => begin(:season(shelf.fetch(number)))
+    }
   }
 }
 
@@ -213,10 +217,16 @@ fn begin(next: Outing) {
 
 const game_key = "game"
 
-fn recall() -> Outing {
+// Whether the page was opened by a link or a new address, which may have been on another site. A
+// browser that doesn't say is taken to have reloaded it, since that loses no game.
+fn has_just_arrived() -> Bool {
+  window.supports("navigation") and window.navigation.activation?.navigation_type == :push
+}
+
+fn recall(is_reload: Bool) -> Outing {
   left = json.try_decode<Kept>(Storage.get(:tab, game_key) else "")
   match @addressed {
-    :farm(_) => :farm(open_at(@asked_for, @home, left))
+    :farm(_) => :farm(open_at(@asked_for, @home, left, is_reload))
     :season(number) => :season(shelf.fetch(number))
   }
 }
@@ -241,7 +251,7 @@ fn drop_game() {
 }
 
 // A browser may freeze a page that's left, and bring it back for Back with its game still in it. If
-// another page has used the tab since, this one opens as it would after a reload.
+// another page has used the tab since, this one opens as if the player had just come to it.
 task catch_up_on_return {
   loop {
     await Window.wait_for(["pagehide"])
@@ -249,7 +259,7 @@ task catch_up_on_return {
     await Window.wait_for(["pageshow"])
     _ = catch_up()
     if Storage.get(:tab, game_key) == left { continue }
-    begin(recall())
+    begin(recall(false))
     keep_or_drop(@asked_for)
   }
 }

@@ -174,3 +174,19 @@ test "with no move to bring back, or on arriving from another address, the tour 
   if way == "Undo" { tab.reload() }
   expect shown(tab) == "Crooked Lane, 0 of 7, 0"
 }
+
+test "a game comes back after another tab has won its farm, and the tour still goes on from there" {
+  set_time_limit(3m)
+  tab = open("/")
+  crank(tab, ["B left"])
+  tab.store(:local, "logbook", `{"best":{"1":3}}`)
+  for _ in 0..2 { reload(tab) }
+  expect shown(tab) == "First Gust, 3 of 7, 1" and tab.address() == "/"
+  (tile, opened) =
+    each(("1. First Gust", "First Gust, 3 of 7, 1"), ("2. Crooked Lane", "Crooked Lane, 0 of 7, 0"))
+
+  choose(tab, tile)
+  expect shown(tab) == opened
+  tab.back()
+  expect shown(tab) == "Crooked Lane, 0 of 7, 0"
+}

@@ -64,8 +64,21 @@ pub fn resume(place: Place, asked_for: Str, kept: Kept?) -> Visit {
 }
 
 // The game that the page opens with, outside a season. `home` is where the tour has got to.
-pub fn open_at(asked_for: Str, home: Place, kept: Kept?) -> Visit {
-  resume(Place.from_code(asked_for) else home, asked_for, kept)
+pub fn open_at(asked_for: Str, home: Place, kept: Kept?, is_reload: Bool) -> Visit {
+  // Only moves that were left at this very address can hold the tour back.
+  claim result.place == (Place.from_code(asked_for) else home)
+    or (Place.from_code(asked_for) is none
+      and is_reload
+      and kept?.asked_for == asked_for
+      and not result.game.cranks.is_empty())
+
+  if Place.from_code(asked_for) is some(named) { return resume(named, asked_for, kept) }
+  if is_reload and kept is some(found) and found.asked_for == asked_for {
+    visit = resume(Place.from_code(found.farm) else home, asked_for, kept)
+    if not visit.game.cranks.is_empty() { return visit }
+  }
+
+  resume(home, asked_for, kept)
 }
 
 // A reload loses no move of an unwon game, whatever its address and whichever farms have stars.
@@ -73,7 +86,7 @@ pub proof fn reload_loses_no_move(left: Visit, asked_for: Str, home: Place) {
   require Place.from_code(asked_for) is none or Place.from_code(asked_for) == left.place
   require left.game.status() != :aligned and not left.game.cranks.is_empty()
 
-  spec back = open_at(asked_for, home, Kept.of(left, asked_for))
+  spec back = open_at(asked_for, home, Kept.of(left, asked_for), true)
   claim back.place == left.place and back.game == left.game
 
   code_reads_back(left.place)

@@ -43,3 +43,23 @@ test "a game is kept as its farm and its moves" {
   expect json.encode(Kept.of(first_farm_after([wrong]), "")) == text
   expect resume(:stop(0), "", json.try_decode<Kept>(text)) == first_farm_after([wrong])
 }
+
+// The farm and the moves that a reload opens with, once the tour has got to its second farm.
+fn reloaded(asked_for: Str, farm: Str, left_at: Str, cranks: [Crank]) -> (Text, Int) {
+  visit = open_at(asked_for, :stop(1), Kept { farm, asked_for: left_at, cranks }, true)
+  (visit.place.code(), visit.game.cranks.size)
+}
+
+test reloaded {
+  "", "1", "", [wrong]                      => ("1", 1)
+  "99", "1", "99", [wrong, wrong, wrong]    => ("1", 3)
+  // It has no move, has been won, or is damaged.
+  "", "1", "", []                           => ("2", 0)
+  "", "1", "", [solving]                    => ("2", 0)
+  "", "1", "", [wrong, wrong, wrong, wrong] => ("2", 0)
+  "", "fog", "", [wrong]                    => ("2", 0)
+  // It was left at another address, or this one names another farm.
+  "", "1", "1", [wrong]                     => ("2", 0)
+  "", "2", "2", [wrong]                     => ("2", 1)
+  "3", "1", "3", [wrong]                    => ("3", 0)
+}
