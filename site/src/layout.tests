@@ -1,6 +1,6 @@
 // Whatever the cards say, all of it can be read without scrolling, in windows of every shape.
 import test_tabs { BoundingBox, BrowserTab, css, open_blank_tab, wait }
-import ./player { has_notice, report, shelve, windows }
+import ./player { can_scroll_report, crank, has_notice, open, report, shelve, windows }
 import ./rules/farm { Crank }
 import ./rules/seasons_played { scoring }
 
@@ -36,6 +36,7 @@ fn faults(tab: BrowserTab) -> List<Text> {
     found.push(".report overflows")
   }
 
+  if can_scroll_report(tab) { found.push("the report can be scrolled") }
   if tab.overflows_horizontally(css("hgroup, .report, .tools > *")) { found.push("words spill") }
 
   cards = tab.bounding_boxes(css(".glass, .countdown"))
@@ -116,6 +117,20 @@ test "a hint that it's too late, and then a loss, fit every window with Rewind a
   expect tab.is_visible("Caught by the squall") and tab.is_visible("Rewind")
   expect faults_in_any_window(tab) == []
   expect fields_in_every_window(tab) == fields
+}
+
+test "the longest verdicts fit every window without a touch screen too" {
+  set_time_limit(3m)
+  (code, orders, ending) = each(
+    ("6", "A left, A right", "it can't be done in fewer."),
+    ("breeze-84", "A left, A left, A left, A left", "Rewind, or start again."),
+    ("season-12", "A left, A left, A left, A left", "or go on with no stars."),
+  )
+
+  tab = open("/?farm={code}")
+  tab.resize(360, 640)
+  crank(tab, orders.split_text(", ").list())
+  expect faults_in_any_window(tab) == [] and report(tab).ends_with(ending)
 }
 
 fn fields_in_every_window(tab: BrowserTab) -> List<BoundingBox> {
