@@ -152,6 +152,12 @@ dd {
   white-space: nowrap;
 }
 
+@media (max-height: 40rem) {
+  .panel {
+    gap: 0.75rem;
+  }
+}
+
 /* Under the farm, the card keeps one height whatever it says, so the turbines don't move. */
 @media (max-aspect-ratio: 1/1) {
   .panel {

@@ -62,6 +62,13 @@ li .stars {
   fill: currentColor;
 }
 
+/* Under the farm, the heading and two lines have to fit a box that's made for three plain lines. */
+@media (max-aspect-ratio: 1/1) {
+  h3 {
+    margin-bottom: 0;
+  }
+}
+
 @media (prefers-reduced-motion: no-preference) {
   .verdict .earned {
     animation: pop 450ms cubic-bezier(0.3, 1.8, 0.5, 1) backwards;

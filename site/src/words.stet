@@ -74,7 +74,7 @@ pub fn score(moves: Int, par: Int) -> Text {
 pub fn stragglers(turbines: [Turbine], spares: Int?) -> Text {
   crooked = turbines.count(turbine => turbine.facing != stormward)
   advice = match spares {
-    none => "Undo a move, or start again."
+    none => "Rewind, or start again."
     some(0) => "Go on with no stars."
     some(_) => "Use a spare, or go on with no stars."
   }
