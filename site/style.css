@@ -139,3 +139,27 @@ h1 {
     --margin: 0.4rem;
   }
 }
+
+/* In a high contrast theme, the look lets a pressed button keep the page's own colors, so those
+   have to give way here. */
+@media (forced-colors: active) {
+  :root {
+    --glass: Canvas;
+  }
+
+  main .glass button[aria-pressed="true"],
+  main .glass button[aria-pressed="true"]:hover {
+    outline-color: CanvasText;
+    background: Highlight;
+  }
+
+  .glass button:not(.primary) {
+    border-color: ButtonText;
+  }
+
+  .glass button:is(:disabled, [aria-disabled="true"]) {
+    border-color: GrayText;
+    color: GrayText;
+    opacity: 1;
+  }
+}

@@ -63,3 +63,15 @@ header h2 {
 small {
   color: #a9c3d2;
 }
+
+@media (forced-colors: active) {
+  .tile[aria-current="true"] {
+    border-color: CanvasText;
+    outline-color: CanvasText;
+    background: Highlight;
+  }
+
+  .tile > svg {
+    fill: currentColor;
+  }
+}

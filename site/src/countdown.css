@@ -45,3 +45,16 @@ i {
     font-size: 0.85rem;
   }
 }
+
+/* A high contrast theme paints over backgrounds, so a dot that's left is solid and a spent one is
+   a ring. */
+@media (forced-colors: active) {
+  i {
+    border: 1px solid;
+    background: CanvasText;
+  }
+
+  .spent {
+    background: Canvas;
+  }
+}

@@ -55,3 +55,20 @@ path {
 path.aligned {
   fill: #3fe0b0;
 }
+
+@media (forced-colors: active) {
+  line,
+  line.left {
+    stroke: CanvasText;
+  }
+
+  circle {
+    fill: Canvas;
+    stroke: CanvasText;
+  }
+
+  path,
+  path.aligned {
+    fill: CanvasText;
+  }
+}

@@ -69,6 +69,14 @@ li .stars {
   }
 }
 
+/* An earned star is still solid, and any other is an outline. */
+@media (forced-colors: active) {
+  .stars,
+  .earned :global(svg) {
+    color: inherit;
+  }
+}
+
 @media (prefers-reduced-motion: no-preference) {
   .verdict .earned {
     animation: pop 450ms cubic-bezier(0.3, 1.8, 0.5, 1) backwards;
