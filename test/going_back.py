@@ -14,10 +14,10 @@ class Tab(chromium.Tab):
             pathlib.Path(os.environ["SKIP_FILE"]).write_text("Chromium didn't keep the page")
             sys.exit(0)
 
-    def crank(self):
+    def crank(self, crank="4-left"):
         """The first click previews, and the second cranks."""
         for _ in range(2):
-            self.read("document.getElementById('crank-4-left').click()")
+            self.read(f"document.getElementById('crank-{crank}').click()")
 
     def expect_moves(self, moves):
         """The page shows this many moves, and still does after a reload."""
@@ -70,6 +70,19 @@ def check(tab):
     standing = tab.read("document.querySelector('.standing').innerText")
     assert standing.startswith("4 spares"), standing
     tab.expect_moves(0)
+
+    # At the address with no farm, a game on a farm that has stars outlasts entering that address
+    # again, and coming Back to it from a page that isn't the game.
+    card = "[...document.querySelectorAll('h2, dd')].map(it => it.innerText)"
+    tab.load("Page.navigate", url=tab.address)
+    tab.crank("0-right")
+    tab.read("document.querySelector('.tools button:nth-child(2)').click()")
+    tab.crank("1-left")
+    tab.load("Page.navigate", url=tab.address)
+    assert tab.read(card) == ["First Gust", "3 of 7", "1", "1"], tab.read(card)
+    tab.navigate("Page.navigate", url=f"{tab.address}/icon.svg")
+    tab.back()
+    assert tab.read(card) == ["First Gust", "3 of 7", "1", "1"], tab.read(card)
 
 
 chromium.run(Tab, check)

@@ -126,3 +126,12 @@ test "random clicks and keys break nothing" {
   set_time_limit(3m)
   open(each("/?farm=3", "/?farm=breeze-7")).run_random_steps(40)
 }
+
+test "outside a season, holding U down takes back a move each time that it repeats" {
+  tab = open("/?farm=12")
+  crank(tab, ["A left", "A left", "A left"])
+  tab.key_down("u")
+  for _ in 0..2 { tab.key_repeat("u") }
+  tab.key_up("u")
+  expect figures(tab) == ["3 of 19", "0", "5"]
+}

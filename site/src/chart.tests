@@ -92,3 +92,14 @@ test "the season to continue is the last that was played, and not the last that 
   tab.click("Farms")
   expect offers(tab) == ["New season", "Continue season 20"]
 }
+
+test "choosing the open farm during its winning cascade starts it afresh, and keeps the stars" {
+  tab = open("/?farm=1")
+  tab.click("Crank A right")
+  choose(tab, "1. First Gust")
+  expect figures(tab) == ["0 of 7", "0", "1"]
+  wait(2s)
+  expect figures(tab) == ["0 of 7", "0", "1"] and tab.count(css(".verdict")) == 0
+  tab.click("Farms")
+  expect tab.texts(css(".total")) == ["3 of 36 stars"]
+}

@@ -1,5 +1,7 @@
 import test_tabs { css, role, wait }
-import ./player { countdown, crank, facings, figures, has_notice, heading, open, report }
+import ./player {
+  blank_tab_for, countdown, crank, facings, figures, has_notice, heading, open, report,
+}
 import ./words
 
 with test_tabs
@@ -139,4 +141,20 @@ test "a preview doesn't follow the player to another farm" {
   expect tab.count(css(".aimed")) == 1
   tab.back()
   expect tab.count(css(".aimed")) == 0
+}
+
+test "one bad score spoils the logbook, and the next win sets its text aside" {
+  spoiled = `{"best":{"1":17,"2":3}}`
+  tab = blank_tab_for(:mouse)
+  tab.store(:local, "logbook", spoiled)
+  tab.visit("/")
+  expect heading(tab)[1] == "First Gust"
+  tab.click("Farms")
+  expect tab.texts(css(".total")) == ["0 of 36 stars"]
+  tab.click("Close")
+  crank(tab, ["A right"])
+  tab.click("Farms")
+  expect tab.texts(css(".total")) == ["3 of 36 stars"]
+  expect tab.stored(:local, "logbook") == `{"best":{"1":3}}`
+  expect tab.stored(:local, "logbook.unread") == spoiled
 }

@@ -102,3 +102,13 @@ test "a preview leaves the offer standing, and gives way to Rewind's hint" {
   tab.press("w")
   expect report(tab) == "Hint: Crank A right, and the whole farm will face the storm."
 }
+
+test "if only the last move was a slip, Rewind takes back just that one" {
+  tab = open("/?farm=1")
+  crank(tab, ["F left", "A right", "F left"])
+  expect position(tab) == "6 of 7, 3"
+  expect report(tab).ends_with("1 turbine wasn't facing it. Rewind, or start again.")
+  tab.press("w")
+  expect position(tab) == "6 of 7, 2"
+  expect report(tab) == "Hint: Crank F right, and the whole farm will face the storm."
+}

@@ -1,6 +1,6 @@
 // Playing a season: what it charges, and how it goes on.
 import test_tabs { BrowserTab, css, wait }
-import ./player { crank, figures, heading, open, reload, report, shelve, standing }
+import ./player { card, crank, figures, heading, open, reload, report, shelve, standing }
 import ./rules/seasons_played { scoring }
 
 with test_tabs
@@ -168,4 +168,22 @@ test "a season that's played through ends on its result, which leads on to a new
   tab.click("New season")
   expect tab.address().starts_with("/?farm=season-") and tab.address() != address
   expect heading(tab)[0] == "Farm 1 of 7" and standing(tab) == "5 spares, 0 stars"
+}
+
+test "after a reload, Rewind waits until the paid hint that it's too late has been shown again" {
+  set_time_limit(2m)
+  tab = open(address)
+  crank(tab, ["A left", "A left", "A left"])
+  tab.click("Hint")
+  reload(tab)
+  tab.press("w")
+  expect card(tab) == "Farm 1 of 7, 2 of 10, 3, 4 spares, 0 stars"
+  expect not report(tab).starts_with("Hint") and not tab.is_visible("Rewind")
+  expect prices(tab)[2] == "free"
+  tab.click("Hint")
+  expect report(tab).contains("can't be aligned in time") and tab.is_enabled("Rewind")
+  expect standing(tab) == "4 spares, 0 stars"
+  tab.press("w")
+  expect card(tab) == "Farm 1 of 7, 4 of 10, 0, 2 spares, 0 stars"
+  expect report(tab) == "Hint: Crank D right. It's the first of 2 moves that align the farm."
 }

@@ -157,3 +157,17 @@ test "steps that couldn't be stored never replace those that another tab has sto
   shelve(tab, scoring(12, [3], hints: 1))
   expect card(tab) == "Farm 2 of 7, 4 of 10, 0, 4 spares, 3 stars"
 }
+
+test "Rewind's hint shows only in the tab that pressed it, and is free in the other" {
+  set_time_limit(2m)
+  (first, second) = (open(address), open(address))
+  crank(first, ["A left", "A left", "A left", "A left"])
+  first.press("w")
+  rewound = "Farm 1 of 7, 4 of 10, 0, 3 spares, 0 stars"
+  hint = "Hint: Crank D right. It's the first of 2 moves that align the farm."
+  expect card(first) == rewound and report(first) == hint
+  expect card(second) == rewound and not report(second).starts_with("Hint")
+  expect second.texts(css("[aria-label=Hint] small")) == ["free"]
+  second.click("Hint")
+  expect card(second) == rewound and report(second) == hint
+}

@@ -1,7 +1,7 @@
 import json
 import test_tabs { BoundingBox, BrowserTab, css, wait }
 import ./picture/camera { Point }
-import ./player { Pointer, blank_tab_for, card, figures, press, report, shelve }
+import ./player { Pointer, blank_tab_for, card, crank, figures, open, press, report, shelve }
 import ./rules/farm { Crank }
 import ./rules/kept { Kept }
 import ./rules/season { Season }
@@ -147,4 +147,14 @@ test "a press on Restart that's held while the squall arrives buys nothing else"
   tab = about_to_be_caught("season-12", pointer)
   press(tab, pointer, middle_of(tab.bounding_box("Restart")), held_for: 2500ms)
   expect card(tab) == caught
+}
+
+test "after a win, Next farm works at once" {
+  tab = open("/?farm=season-12")
+  crank(tab, ["D right"])
+  tab.click("Crank A left")
+  wait_for_verdict(tab)
+  wait(200ms)
+  press(tab, :mouse, middle_of(tab.bounding_box("Next farm")))
+  expect card(tab) == "Farm 2 of 7, 4 of 10, 0, 5 spares, 3 stars"
 }
