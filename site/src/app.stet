@@ -9,6 +9,7 @@ import ./panel { Panel }
 import ./play
 import ./rules/diary { Diary }
 import ./rules/game { Game }
+import ./rules/outing { Outing }
 import ./rules/visit { Visit }
 import ./shelf
 import ./sound { MuteButton }
@@ -16,23 +17,22 @@ import ./stage { Stage }
 
 // These cover every handler, including any that's added later.
 //
-// The page makes only the crank that it's previewing, apart from playing back those that were kept.
-claim before play.make(crank) { play.previewed == crank }
+// Every step goes through one function.
+claim never uses Outing.apply except [play.take_step]
 
+// The page makes only the crank that it's previewing, apart from playing back those that were kept.
 claim before play.take_step(step) {
   if step is :crank(crank) { play.previewed == crank }
 }
 
-claim never uses Game.crank except [play.make, play.take_step, play.recall, Diary.played_back]
+claim never uses Game.crank except [Outing.apply, play.recall, Diary.played_back]
 
 // It rewinds only once the player has been shown that they're caught, or told that it's too late.
-claim before play.rewind_for_free() { play.status == :caught or play.hint == :too_late }
-
 claim before play.take_step(step) {
   if step == :rewind { play.status == :caught or play.hint == :too_late }
 }
 
-claim never uses Visit.rewind except [play.rewind_for_free, play.take_step, Diary.played_back]
+claim never uses Visit.rewind except [Outing.apply, Diary.played_back]
 
 // It saves only the score of the game that's on show, under that game's farm.
 claim before play.save_score(won) { won.place == play.place and won.game == play.game }

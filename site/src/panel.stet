@@ -81,7 +81,7 @@ view Tools() {
       <Icon name={icons.refresh_ccw}/>"Restart"
     </button>
     if play.status == :aligned {
-      <button class="primary" autofocus on.click={play.go_on()}>"Next farm"</button>
+      <button class="primary" autofocus on.click={play.go_to_next_farm()}>"Next farm"</button>
     } else {
       <button aria-disabled={not play.can_move} on.click={play.ask_for_hint()}>
         <Icon name={icons.lightbulb}/>"Hint"

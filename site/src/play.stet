@@ -8,6 +8,7 @@ import ./rules/diary { first_free }
 import ./rules/farm { Crank }
 import ./rules/kept { Kept, open_at }
 import ./rules/logbook { Logbook }
+import ./rules/outing { Outing }
 import ./rules/place { Place }
 import ./rules/replay { Replay }
 import ./rules/season { Season, Step, season_count }
@@ -25,18 +26,11 @@ var home = @logbook.resume_at()
 live asked_for = router.query("farm") else ""
 live addressed = Destination.from_code(@asked_for) else Destination.farm(@home)
 
-// A season holds its own visit, so nothing here can undo or hint in it without paying.
-type Outing = farm(Visit) | season(Season)
-
 var outing = recall(not has_just_arrived())
 pub live season: Season? = if @outing is :season(open) { open } else { none }
 
-live visit = match @outing {
-  :farm(open) => open
-  :season(open) => open.visit
-}
-
-live opened: Destination = if @season is some(open) { :season(open.number) } else { :farm(@place) }
+live visit = @outing.visit()
+live opened = @outing.destination()
 pub live place = @visit.place
 pub live game = @visit.game
 pub live hint = @visit.hint
@@ -87,55 +81,55 @@ pub fn press(crank: Crank, is_by_tip: Bool) {
   }
 
   before = @game.farm
-  is_made = if @outing is :farm(_) { make(crank) } else { take_step(:crank(crank)) }
-  if not is_made { return }
+  if not take_step(:crank(crank)) { return }
   @replay = Replay(before, crank)
   if is_by_tip { @aim = none }
   if @place is :stop(_) and @game.stars() is not none { save_score(@visit) }
 }
 
-// The page's claims let these two off, so each should do no more than this.
-fn make(crank: Crank) -> Bool {
-  claim before Visit.crank(_, made) { made == crank }
-  claim Visit.crank.calls.size == 1
-
-  if edit @outing is :farm(open) { open.crank(crank) } else { panic("a season takes steps") }
-}
-
 fn save_score(won: Visit) { @saved.change(it => it.record(won)) }
 
-pub fn ask_for_hint() {
-  if not @can_move { return }
-  if edit @outing is :farm(open) { open.ask_for_hint() } else { _ = take_step(:hint) }
-  if edit @outing is :season(open) { open.show_paid_hint() }
-  @aim = none
-}
-
 pub fn undo() {
-  if edit @outing is :farm(open) { open.undo() } else if not take_step(:undo) { return }
-  @replay = none
+  if take_step(:undo) { @replay = none }
 }
 
 pub fn restart() {
-  if edit @outing is :farm(open) { open.restart() } else if not take_step(:restart) { return }
-  @replay = none
+  if take_step(:restart) { @replay = none }
+}
+
+pub fn ask_for_hint() {
+  if not @can_move { return }
+
+  // A season refuses the step if this hint has been paid for already, and then it shows for free.
+  _ = take_step(:hint)
+  show_hint()
 }
 
 pub fn rewind() {
-  if not @offers_rewind { return }
-  if @outing is :farm(_) { rewind_for_free() } else if not take_step(:rewind) { return }
-  if edit @outing is :season(open) { open.show_paid_hint() }
+  if @offers_rewind and take_step(:rewind) { show_hint() }
+}
+
+// The hint takes the place of any preview.
+fn show_hint() {
+  @outing.show_paid_hint()
   @aim = none
 }
 
-// The page's claims let this off too, so it should do no more than this.
-fn rewind_for_free() {
-  if edit @outing is :farm(open) { open.rewind() } else { panic("a season takes steps") }
+// Goes on to a season's next farm, or finishes the season.
+pub fn go_on() {
+  if take_step(:go_on) { @aim = none }
 }
 
-// Every step of a season is taken here, and stored at once. Returns false if it isn't taken. A tab
-// that has fallen behind only catches up, since the press was meant for another position.
+// Every step is taken here, on a farm or in a season. Returns false if it isn't taken.
 fn take_step(step: Step) -> Bool {
+  // The page's claims say when a step may be taken, so this takes just the one that it's given.
+  claim before Outing.apply(_, applied) { applied == step }
+  claim Outing.apply.calls.size <= 1
+  claim result == Outing.apply returned true
+
+  // A season's step is stored at once, and never over another tab's.
+  claim after Outing.apply(stepped, _) returned true { stepped is :farm(_) or shelf.store called }
+  claim result or shelf.store never called
   claim before shelf.store(stored) {
     last catch_up returned false
       and @season is some(shown)
@@ -143,13 +137,12 @@ fn take_step(step: Step) -> Bool {
       and stored.steps == shown.steps + [step]
   }
 
-  claim result == shelf.store called
-
+  // A tab that has fallen behind only catches up, since the press was meant for another position.
   if catch_up() { return false }
-  var next = @season else return false
+  var next = @outing
   if not next.apply(step) { return false }
-  shelf.store(next)
-  @outing = :season(next)
+  if next is :season(stepped) { shelf.store(stepped) }
+  @outing = next
   true
 }
 
@@ -192,10 +185,7 @@ pub fn go_to_new_season() {
   if first_free(Random.below(season_count), taken) is some(number) { go_to(:season(number)) }
 }
 
-pub fn go_on() {
-  if @season is none { return go_to(:farm(@place.next(new_seed()))) }
-  if take_step(:go_on) { @aim = none }
-}
+pub fn go_to_next_farm() { go_to(:farm(@place.next(new_seed()))) }
 
 task follow_address {
   loop {

@@ -22,7 +22,7 @@ fn farm_of(number: SeasonNumber, index: Int) -> Place {
   :wild(Force.all[min(index / 2, 2)], (farm_count * number + index) % wild.seed_count)
 }
 
-// All that a player can do in a season. Going on from the last farm finishes it.
+// All that a player can do. Going on is only for a season, and from its last farm that finishes it.
 pub type Step = crank(Crank) | undo | restart | hint | rewind | go_on
 pub Step is Json
 
