@@ -3,10 +3,10 @@ import browser
 import json
 import router
 import storage
-import ./rules/destination { Destination, is_stray }
+import ./rules/destination { Address, Destination }
 import ./rules/diary { first_free }
 import ./rules/farm { Crank }
-import ./rules/kept { Kept, open_at }
+import ./rules/kept { Entry, Kept, open_at }
 import ./rules/logbook { Logbook }
 import ./rules/outing { Outing }
 import ./rules/place { Place }
@@ -23,10 +23,10 @@ pub live logbook = @saved.value
 // the one that the player had got to when the page opened, unless a reload has a game to bring
 // back.
 var home = @logbook.resume_at()
-live asked_for = router.query("farm") else ""
-live addressed = Destination.from_code(@asked_for) else Destination.farm(@home)
+live address = Address(router.query("farm") else "")
+live addressed = @address.destination else Destination.farm(@home)
 
-var outing = recall(not has_just_arrived())
+var outing = recall(how_opened())
 pub live season: Season? = if @outing is :season(open) { open } else { none }
 
 live visit = @outing.visit()
@@ -36,7 +36,7 @@ pub live game = @visit.game
 pub live hint = @visit.hint
 
 // Until they move, the player is told if this isn't the farm that their address asked for.
-pub live shows_notice = is_stray(@asked_for) and @game.cranks.is_empty()
+pub live shows_notice = @address.is_stray() and @game.cranks.is_empty()
 
 // The game takes a move at once, and this shows it happening.
 pub var replay: Replay? = none
@@ -189,8 +189,8 @@ pub fn go_to_next_farm() { go_to(:farm(@place.next(new_seed()))) }
 
 task follow_address {
   loop {
-    followed = @asked_for
-    await until @asked_for != followed
+    followed = @address
+    await until @address != followed
     if @addressed == @opened { continue }
     match @addressed {
       :farm(named) => begin(:farm(Visit(named)))
@@ -207,24 +207,23 @@ fn begin(next: Outing) {
 
 const game_key = "game"
 
-// Whether the page was opened by a link or a new address, which may have been on another site. A
-// browser that doesn't say is taken to have reloaded it, since that loses no game.
-fn has_just_arrived() -> Bool {
-  window.supports("navigation") and window.navigation.activation?.navigation_type == :push
+// An arrival is by a link or a new address, which may have been on another site. A browser that
+// doesn't say is taken to have reloaded the page, since that loses no game.
+fn how_opened() -> Entry {
+  if not window.supports("navigation") { return :reload }
+  if window.navigation.activation?.navigation_type == :push { :arrival } else { :reload }
 }
 
-fn recall(is_reload: Bool) -> Outing {
-  left = json.try_decode<Kept>(Storage.get(:tab, game_key) else "")
-  match @addressed {
-    :farm(_) => :farm(open_at(@asked_for, @home, left, is_reload))
-    :season(number) => :season(shelf.fetch(number))
-  }
+fn recall(entry: Entry) -> Outing {
+  if @address.destination is some(:season(number)) { return :season(shelf.fetch(number)) }
+  kept = json.try_decode<Kept>(Storage.get(:tab, game_key) else "")
+  :farm(open_at(@address, @home, kept, entry))
 }
 
 task keep_game {
-  restart on @outing, @asked_for
+  restart on @outing, @address
 
-  keep_or_drop(@asked_for)
+  keep_or_drop(@address.code)
 }
 
 // A season drops the tab's game, and its own farm mustn't come back as a wild one.
@@ -249,8 +248,8 @@ task catch_up_on_return {
     await Window.wait_for(["pageshow"])
     _ = catch_up()
     if Storage.get(:tab, game_key) == left { continue }
-    begin(recall(false))
-    keep_or_drop(@asked_for)
+    begin(recall(:arrival))
+    keep_or_drop(@address.code)
   }
 }
 

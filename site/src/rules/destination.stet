@@ -31,10 +31,28 @@ pub proof fn address_reads_back(destination: Destination) {
   claim Destination.from_code(destination.code()) == destination
 }
 
-// Whether an address asks for a farm or a season that there isn't. An empty code doesn't ask for
-// one.
-pub fn is_stray(code: Str) -> Bool { not code.is_empty() and Destination.from_code(code) is none }
+// The `farm` part of the page's address, as it was typed, and what that names.
+pub type Address { pub readonly code: Text, pub readonly destination: Destination? }
+  claim @destination == Destination.from_code(@code)
+
+pub fn Address.new(code: Str) -> Address {
+  claim result.code == code
+
+  Address { code, destination: Destination.from_code(code) }
+}
+
+pub fn Address.place(self) -> Place? {
+  claim result == Place.from_code(@code)
+
+  if @destination is some(:farm(place)) { place } else { none }
+}
+
+// Whether it asks for a farm or a season that there isn't. An empty code doesn't ask for one.
+pub fn Address.is_stray(self) -> Bool { not @code.is_empty() and @destination is none }
 
 expect Destination.from_code(each("season-12", "SEASON-12", "Season-012")) == :season(12)
-expect is_stray(each("season", "season-", "season--1", "season-100000", "seasons-1", "season-1-2"))
-expect not is_stray(each("", "season-0", "season-99999", "gale-1", "12"))
+expect Address(
+  each("season", "season-", "season--1", "season-100000", "seasons-1", "season-1-2")
+).is_stray()
+
+expect not Address(each("", "season-0", "season-99999", "gale-1", "12")).is_stray()

@@ -1,8 +1,7 @@
 // What a tab keeps of its game, so that a reload can bring it back.
 import json { Json }
-import ./destination { is_stray }
+import ./destination { Address }
 import ./farm { Crank }
-import ./game { Game }
 import ./place { Place, code_reads_back }
 import ./visit { Visit }
 
@@ -24,93 +23,98 @@ pub fn Kept.of(visit: Visit, asked_for: Str) -> Kept {
   Kept { farm: visit.place.code(), asked_for, cranks }
 }
 
-// A new address that names no farm gets a fresh game, since moves would hide its notice.
-fn Kept.is_for(self, place: Place, asked_for: Str) -> Bool {
-  @farm == place.code() and (@asked_for == asked_for or not is_stray(asked_for))
-}
+// How the page came to be opened. Entering the same address again counts as a reload.
+pub type Entry = reload | arrival
 
-// The game that was kept, if it's an unwon one that the rules allow at this place, or else a fresh
-// one.
-pub fn resume(place: Place, asked_for: Str, kept: Kept?) -> Visit {
-  claim result.place == place and result.hint is none
+// The game that the page opens with, outside a season. `home` is where the tour has got to.
+pub fn open_at(address: Address, home: Place, kept: Kept?, entry: Entry) -> Visit {
+  spec usual = address.place() else home
+  spec is_same_address = kept?.asked_for == address.code
+  spec may_hold_back = address.place() is none and entry == :reload and is_same_address
+  claim result.hint is none
 
-  // It makes up no move, and never hands over a win.
+  // Only moves that were left at this very address can hold the tour back.
+  claim result.place == usual or (may_hold_back and not result.game.cranks.is_empty())
+
+  // Any moves are those that were kept for this farm. They never hand over a win, or hide the
+  // notice of a new address.
   claim result.game.cranks.is_empty()
     or (kept is some(found)
-      and found.is_for(place, asked_for)
-      and found.cranks == result.game.cranks
-      and result.game.status() != :aligned)
+      and found.is_of(result)
+      and result.game.status() != :aligned
+      and (is_same_address or not address.is_stray()))
 
-  // Every game that could have been left here does come back.
+  // Every unwon game that could have been left for this address does come back.
   claim every left: Visit {
-    if left.place == place
+    if kept is some(found)
+        and found.is_of(left)
         and left.game.status() != :aligned
-        and kept is some(found)
-        and found.is_for(place, asked_for)
-        and found.cranks == left.game.cranks {
+        and (is_same_address or not address.is_stray())
+        and (left.place == usual or (may_hold_back and not left.game.cranks.is_empty())) {
+      result.place == left.place and result.game == left.game
+    }
+  }
+
+  place = address.place() else home
+  found = kept else return Visit(place)
+  if found.asked_for != address.code {
+    if address.is_stray() { return Visit(place) }
+  } else if entry == :reload and address.place() is none {
+    visit = found.played_back(Place.from_code(found.farm) else home)
+    if not visit.game.cranks.is_empty() { return visit }
+  }
+
+  found.played_back(place)
+}
+
+spec fn Kept.is_of(self, visit: Visit) -> Bool {
+  @farm == visit.place.code() and @cranks == visit.game.cranks
+}
+
+// Gives a fresh game unless this is an unwon one that the rules allow at that place.
+fn Kept.played_back(self, place: Place) -> Visit {
+  claim result.place == place and result.hint is none
+  claim result.game.cranks.is_empty() or (@is_of(result) and result.game.status() != :aligned)
+  claim every left: Visit {
+    if left.place == place and @is_of(left) and left.game.status() != :aligned {
       result.game == left.game
     }
   }
 
   fresh = Visit(place)
-  found = kept else return fresh
-  if not found.is_for(place, asked_for) { return fresh }
+  if @farm != place.code() { return fresh }
   var visit = fresh
-  for crank in found.cranks {
+  for crank in @cranks {
     if not visit.crank(crank) { return fresh }
   }
 
   if visit.game.status() == :aligned { fresh } else { visit }
 }
 
-// The game that the page opens with, outside a season. `home` is where the tour has got to.
-pub fn open_at(asked_for: Str, home: Place, kept: Kept?, is_reload: Bool) -> Visit {
-  // Only moves that were left at this very address can hold the tour back.
-  claim result.place == (Place.from_code(asked_for) else home)
-    or (Place.from_code(asked_for) is none
-      and is_reload
-      and kept?.asked_for == asked_for
-      and not result.game.cranks.is_empty())
+// A reload neither gives nor costs a move of an unwon game, whichever farms have stars.
+pub proof fn reload_keeps_the_game(left: Visit, address: Address, home: Place) {
+  require address.place() is none or address.place() == left.place
 
-  if Place.from_code(asked_for) is some(named) { return resume(named, asked_for, kept) }
-  if is_reload and kept is some(found) and found.asked_for == asked_for {
-    visit = resume(Place.from_code(found.farm) else home, asked_for, kept)
-    if not visit.game.cranks.is_empty() { return visit }
-  }
-
-  resume(home, asked_for, kept)
-}
-
-// A reload loses no move of an unwon game, whatever its address and whichever farms have stars.
-pub proof fn reload_loses_no_move(left: Visit, asked_for: Str, home: Place) {
-  require Place.from_code(asked_for) is none or Place.from_code(asked_for) == left.place
-  require left.game.status() != :aligned and not left.game.cranks.is_empty()
-
-  spec back = open_at(asked_for, home, Kept.of(left, asked_for), true)
-  claim back.place == left.place and back.game == left.game
-
-  code_reads_back(left.place)
-}
-
-// What the page starts with at `place`, if it had last kept `left`.
-spec fn reopened(left: Visit, left_at: Str, place: Place, asked_for: Str) -> Game {
-  resume(place, asked_for, Kept.of(left, left_at)).game
-}
-
-// A reload neither gives nor costs a move, unless the game was won.
-pub proof fn reload_keeps_the_game(left: Visit, asked_for: Str) {
-  claim json.try_decode<Kept>(json.encode(Kept.of(left, asked_for))) == Kept.of(left, asked_for)
-  claim if left.game.status() == :aligned {
-    reopened(left, asked_for, left.place, asked_for).cranks.is_empty()
+  spec kept = Kept.of(left, address.code)
+  spec back = open_at(address, home, kept, :reload)
+  claim json.try_decode<Kept>(json.encode(kept)) == kept
+  claim if left.game.status() == :aligned or left.game.cranks.is_empty() {
+    back.game.cranks.is_empty()
   } else {
-    reopened(left, asked_for, left.place, asked_for) == left.game
+    back.place == left.place and back.game == left.game
   }
 }
 
 // No game turns up on another farm, or hides the notice of a new address.
-pub proof fn game_stays_behind(left: Visit, left_at: Str, place: Place, asked_for: Str) {
-  require place != left.place or (is_stray(asked_for) and asked_for != left_at)
-  claim reopened(left, left_at, place, asked_for).cranks.is_empty()
-
-  code_reads_back(place)
+pub proof fn game_stays_behind(
+  left: Visit,
+  left_at: Str,
+  address: Address,
+  home: Place,
+  entry: Entry,
+) {
+  spec back = open_at(address, home, Kept.of(left, left_at), entry)
+  claim if back.place != left.place or (address.is_stray() and address.code != left_at) {
+    back.game.cranks.is_empty()
+  }
 }

@@ -7,8 +7,11 @@ fn first_farm_after(cranks: [Crank]) -> Visit {
   visit
 }
 
+// What the address opens with while the tour is still at its first farm.
+fn arriving_at(code: Str, kept: Kept?) -> Visit { open_at(Address(code), :stop(0), kept, :arrival) }
+
 fn moves_resumed(farm: Str, cranks: [Crank]) -> Int {
-  resume(:stop(0), "1", Kept { farm, asked_for: farm, cranks }).game.cranks.size
+  arriving_at("1", Kept { farm, asked_for: farm, cranks }).game.cranks.size
 }
 
 test moves_resumed {
@@ -28,25 +31,25 @@ test moves_resumed {
 test "a game comes back without its hint" {
   var visit = first_farm_after([wrong])
   visit.ask_for_hint()
-  expect resume(:stop(0), "1", Kept.of(visit, "1")) == first_farm_after([wrong])
+  expect arriving_at("1", Kept.of(visit, "1")) == first_farm_after([wrong])
 }
 
 test "a game comes back at an address that names no farm only if it was left there" {
   visit = first_farm_after([wrong])
-  expect resume(:stop(0), each("fog-1", "", "1", "01"), Kept.of(visit, "fog-1")) == visit
-  expect resume(:stop(0), "fog-1", Kept.of(visit, each("fog-2", "", "1"))) == Visit(:stop(0))
+  expect arriving_at(each("fog-1", "", "1", "01"), Kept.of(visit, "fog-1")) == visit
+  expect arriving_at("fog-1", Kept.of(visit, each("fog-2", "", "1"))) == Visit(:stop(0))
 }
 
 // Tabs that are open already hold games in this form.
 test "a game is kept as its farm and its moves" {
   text = `{"farm":"1","asked_for":"","cranks":[{"turbine":0,"side":"left"}]}`
   expect json.encode(Kept.of(first_farm_after([wrong]), "")) == text
-  expect resume(:stop(0), "", json.try_decode<Kept>(text)) == first_farm_after([wrong])
+  expect arriving_at("", json.try_decode<Kept>(text)) == first_farm_after([wrong])
 }
 
 // The farm and the moves that a reload opens with, once the tour has got to its second farm.
 fn reloaded(asked_for: Str, farm: Str, left_at: Str, cranks: [Crank]) -> (Text, Int) {
-  visit = open_at(asked_for, :stop(1), Kept { farm, asked_for: left_at, cranks }, true)
+  visit = open_at(Address(asked_for), :stop(1), Kept { farm, asked_for: left_at, cranks }, :reload)
   (visit.place.code(), visit.game.cranks.size)
 }
 
