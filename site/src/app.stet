@@ -9,11 +9,14 @@ import ./panel { Panel }
 import ./play
 import ./rules/diary { Diary }
 import ./rules/game { Game }
+import ./rules/kept
 import ./rules/outing { Outing }
 import ./rules/visit { Visit }
+import ./scores
 import ./shelf
 import ./sound { MuteButton }
 import ./stage { Stage }
+import ./tab_game
 
 // These cover every handler, including any that's added later.
 //
@@ -25,7 +28,7 @@ claim before play.take_step(step) {
   if step is :crank(crank) { play.previewed == crank }
 }
 
-claim never uses Game.crank except [Outing.apply, play.recall, Diary.played_back]
+claim never uses Game.crank except [Outing.apply, kept.open_at, Diary.played_back]
 
 // It rewinds only once the player has been shown that they're caught, or told that it's too late.
 claim before play.take_step(step) {
@@ -35,27 +38,27 @@ claim before play.take_step(step) {
 claim never uses Visit.rewind except [Outing.apply, Diary.played_back]
 
 // It saves only the score of the game that's on show, under that game's farm.
-claim before play.save_score(won) { won.place == play.place and won.game == play.game }
+claim before scores.save(won) { won.place == play.place and won.game == play.game }
 
 claim never uses Storage.set except [
-  play.save_score,
-  play.keep,
-  play.drop_game,
+  scores.save,
+  tab_game.keep,
+  tab_game.drop_game,
   shelf.store,
   shelf.Warning,
   MuteButton,
 ]
 
 // It keeps only the game that's on show, under that game's farm.
-claim before play.keep(_, shown) { shown.place == play.place and shown.game == play.game }
+claim before tab_game.keep(_, shown) { shown.place == play.place and shown.game == play.game }
 
 // It tries to save only when there's a score to keep, so it never warns of losing one that wasn't.
-claim before play.save_score(won) { won.place is :stop(_) and won.game.status() == :aligned }
+claim before scores.save(won) { won.place is :stop(_) and won.game.status() == :aligned }
 
 // A season never changes the tour's stars, is never kept as the tab's game, and is stored only when
 // it takes a step.
-claim before play.save_score(_) { play.season is none }
-claim before play.keep(_, _) { play.season is none }
+claim before scores.save(_) { play.season is none }
+claim before tab_game.keep(_, _) { play.season is none }
 claim never uses shelf.store except [play.take_step]
 
 type Sheet = chart | help

@@ -7,13 +7,15 @@ import ./rules/diary
 import ./rules/place { Place, StopIndex }
 import ./rules/tour
 import ./rules/wild { Force }
+import ./scores
 import ./shelf
+import ./travel
 import ./verdict { StarRow }
 import ./words
 
 pub view Chart(on.close) {
   fn choose(place: Place) {
-    play.go_to(:farm(place))
+    travel.go_to(:farm(place))
     on.close()
   }
 
@@ -30,7 +32,7 @@ pub view Chart(on.close) {
     <Seasons on.leave={on.close()}/>
     <header>
       <h2>"The tour"</h2>
-      <p class="total">"{play.logbook.total()} of {3 * tour.stop_count} stars"</p>
+      <p class="total">"{scores.logbook.total()} of {3 * tour.stop_count} stars"</p>
     </header>
     <div class="stops">
       for index in 0..tour.stop_count { <Tile index={index} on.choose={choose(:stop(index))}/> }
@@ -41,7 +43,7 @@ pub view Chart(on.close) {
         <button
           class="plain tile"
           aria-label={force.title}
-          on.click={choose(:wild(force, play.new_seed()))}
+          on.click={choose(:wild(force, travel.new_seed()))}
         >
           <strong>{force.title}</strong>
           <small>"{force.turbines} turbines, par {force.par}"</small>
@@ -60,7 +62,7 @@ view Seasons(on.leave) {
       class="plain tile"
       aria-label="New season"
       on.click={
-        play.go_to_new_season()
+        travel.go_to_new_season()
         on.leave()
       }
     >
@@ -72,7 +74,7 @@ view Seasons(on.leave) {
         class="plain tile"
         aria-label="Continue season {last.number}"
         on.click={
-          play.go_to(:season(last.number))
+          travel.go_to(:season(last.number))
           on.leave()
         }
       >
@@ -98,7 +100,7 @@ view Tile(index: StopIndex, on.choose) {
   >
     <Plan stop={@stop}/>
     <strong>"{index + 1}. {@stop.title}"</strong>
-    <StarRow stars={play.logbook.stars(:stop(index))}/>
+    <StarRow stars={scores.logbook.stars(:stop(index))}/>
   </button>
 }
 

@@ -1,9 +1,11 @@
 // The card that says how the farm is doing.
 import browser
 import icons { Icon }
+import ./address
 import ./play
 import ./rules/season { Season, Step, farm_count }
 import ./tools
+import ./travel
 import ./verdict { SeasonResult, Verdict }
 import ./words
 
@@ -12,6 +14,9 @@ live lesson = if play.season is some(season) {
 } else {
   words.lesson(play.place)
 }
+
+// Until they move, the player is told if this isn't the farm that their address asked for.
+live shows_notice = address.current.is_stray() and play.game.cranks.is_empty()
 
 pub view Panel() {
   <section
@@ -54,7 +59,7 @@ view Report() {
       <strong>"Hint: "</strong>
       {words.hint(hint, play.season?.spares)}
     } else {
-      if play.shows_notice {
+      if @shows_notice {
         // A screen reader doesn't read out what a status holds as the page opens.
         <strong class="notice" role="alert">
           "That address names no farm, so here is the tour."
@@ -81,7 +86,7 @@ view Tools() {
       <Icon name={icons.refresh_ccw}/>"Restart"
     </button>
     if play.status == :aligned {
-      <button class="primary" autofocus on.click={play.go_to_next_farm()}>"Next farm"</button>
+      <button class="primary" autofocus on.click={travel.go_to_next_farm()}>"Next farm"</button>
     } else {
       <button aria-disabled={not play.can_move} on.click={play.ask_for_hint()}>
         <Icon name={icons.lightbulb}/>"Hint"
@@ -99,7 +104,7 @@ view SeasonTools(season: Season) {
 
   <div class="tools for-season" class.crowded={play.offers_rewind}>
     if season.is_finished() {
-      <button class="primary" on.click={play.go_to_new_season()}>"New season"</button>
+      <button class="primary" on.click={travel.go_to_new_season()}>"New season"</button>
     } else {
       <p class="standing">
         <span>{season.spares.with_noun("spare", "spares")}</span>

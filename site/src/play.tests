@@ -2,6 +2,7 @@ import test_tabs { css, role, wait }
 import ./player {
   blank_tab_for, countdown, crank, facings, figures, has_notice, heading, open, report,
 }
+import ./rules/place { Place }
 import ./words
 
 with test_tabs

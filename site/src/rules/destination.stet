@@ -51,8 +51,8 @@ pub fn Address.place(self) -> Place? {
 pub fn Address.is_stray(self) -> Bool { not @code.is_empty() and @destination is none }
 
 expect Destination.from_code(each("season-12", "SEASON-12", "Season-012")) == :season(12)
-expect Address(
-  each("season", "season-", "season--1", "season-100000", "seasons-1", "season-1-2")
-).is_stray()
+
+expect Address(each("season", "season-", "season--1", "season-100000", "seasons-1", "season-1-2"))
+  .is_stray()
 
 expect not Address(each("", "season-0", "season-99999", "gale-1", "12")).is_stray()
