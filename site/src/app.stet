@@ -35,7 +35,7 @@ claim before play.take_step(step) {
   if step == :rewind { play.status == :caught or play.hint == :too_late }
 }
 
-claim never uses Visit.rewind except [Outing.apply, Diary.played_back]
+claim never uses Visit.back_to_winnable except [Outing.apply, Diary.played_back]
 
 // It saves only the score of the game that's on show, under that game's farm.
 claim before scores.save(won) { won.place == play.place and won.game == play.game }

@@ -32,7 +32,7 @@ pub fn Outing.apply(edit self, step: Step) -> Bool {
   claim before Visit.crank(_, made) { step == :crank(made) }
   claim Visit.crank.calls.size <= 1
   claim if result and step is :crank(_) { Visit.crank called }
-  claim before Visit.rewind(_) { step == :rewind }
+  claim before Visit.back_to_winnable(_) { step == :rewind }
 
   match edit self {
     :farm(visit) => apply_for_free(edit visit, step)

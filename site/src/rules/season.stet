@@ -2,7 +2,7 @@
 import json { Json }
 import ./farm { Crank }
 import ./place { Place }
-import ./solver
+import ./solver { Hint, is_true_of }
 import ./visit { Visit }
 import ./wild { Force }
 
@@ -44,6 +44,8 @@ pub type Season {
   // The farm that's being played, or the last one once the season is finished.
   pub readonly visit: Visit,
   pub readonly is_hint_paid: Bool = false,
+  // The hint that Rewind came upon, if that was the last step. It saves searching again.
+  found_hint: Hint? = none,
 }
   // Every hint and every taking back has been paid for, out of five spares.
   claim @spares >= 0
@@ -54,6 +56,7 @@ pub type Season {
   claim if @visit.hint is not none { @is_hint_paid }
   claim @is_hint_paid == (@steps.last() is some(:hint | :rewind))
   claim if @is_hint_paid { @visit.game.status() == :playing }
+  claim if @found_hint is some(hint) { is_true_of(hint, @visit.game) }
   // The farms come in order, and each one that's left has one score.
   claim @scores.size <= 7 and @scores.size == @steps.count(step => step == :go_on)
   claim @visit.place == farm_of(@number, min(@scores.size, 6))
@@ -133,18 +136,13 @@ pub fn Season.apply(edit self, step: Step) -> Bool {
   claim if old @is_finished() { not result }
 
   if not @allows(step) { return false }
+  @found_hint = none
   match step {
     :crank(crank) => _ = @visit.crank(crank)
     :undo => @visit.undo()
     :restart => @visit.restart()
     :hint => {}
-    :rewind => {
-      @show_paid_hint()
-      @visit.rewind()
-
-      // Like any paid hint, this one shows only when it's asked for, and so not after a reload.
-      @visit.drop_hint()
-    }
+    :rewind => @found_hint = @visit.back_to_winnable()
     :go_on => {
       @scores.push(@visit.game.stars() else 0)
       if @scores.size < farm_count { @visit = Visit(farm_of(@number, @scores.size)) }
@@ -157,12 +155,12 @@ pub fn Season.apply(edit self, step: Step) -> Bool {
   true
 }
 
-// Finding a hint is slow, so it's apart from paying for one.
+// A step only pays for a hint. Finding it is slow, and steps that are played back mustn't show it.
 pub fn Season.show_paid_hint(edit self) {
   claim @steps == old @steps and @visit.game == old @visit.game
   claim (@visit.hint is not none) == @is_hint_paid
 
-  if @is_hint_paid { @visit.ask_for_hint() }
+  if @is_hint_paid { @visit.show(@found_hint else solver.hint(@visit.game)) }
 }
 
 // In every season, a player who follows each farm's solution wins all 21 stars without a spare.

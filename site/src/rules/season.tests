@@ -55,6 +55,17 @@ test "the last spare buys a hint that can be shown again, and then nothing can b
   expect season.visit.hint is none
 }
 
+test "Rewind's hint waits to be shown, and isn't taken for the next position's" {
+  var season = Season(12)
+  for step in [a_left, a_left, a_left, a_left, :rewind] { expect season.apply(step) }
+  expect season.visit.hint is none
+  season.show_paid_hint()
+  expect season.visit.hint == :next(Crank { turbine: 3, side: :right }, 2)
+  expect season.apply(d_right) and season.apply(:hint)
+  season.show_paid_hint()
+  expect season.visit.hint == :next(Crank { turbine: 0, side: :left }, 1)
+}
+
 test "a perfect season has 21 stars, and takes no more steps" {
   season = perfect_season(each(0, 14285, 99999))
   expect season.scores == [3, 3, 3, 3, 3, 3, 3] and season.stars() == 21 and season.spares == 5

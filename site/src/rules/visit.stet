@@ -58,10 +58,36 @@ pub fn Visit.ask_for_hint(edit self) {
   @hint = solver.hint(@game)
 }
 
-pub fn Visit.drop_hint(edit self) { @hint = none }
+// Shows a hint that has been found already.
+pub fn Visit.show(edit self, hint: Hint) {
+  proved require is_true_of(hint, @game)
+  claim @place == old @place and @game == old @game and @hint == hint
 
-// Takes back the fewest moves after which the farm can be aligned in time, and gives the hint
-// there. It does nothing unless the game is caught, or its hint says that it's too late.
+  @hint = hint
+}
+
+// Takes back the fewest moves after which the farm can be aligned in time. That finds the hint
+// there, which it returns and doesn't show.
+pub fn Visit.back_to_winnable(edit self) -> Hint {
+  proved require @game.is_lost()
+  claim @place == old @place and @game.is_rewound_from(old @game) and @hint is none
+  claim result is :next(_, _) and is_true_of(result, @game)
+  claim terminates
+
+  // It ends at the start at the latest, since every farm can be aligned from there.
+  loop {
+    // So a move is only ever taken back from a position that can't be won.
+    invariant @game.is_lost()
+    decreases @game.cranks.size
+
+    @undo()
+    found = solver.hint(@game)
+    if found != :too_late { return found }
+  }
+}
+
+// Goes back, and shows the hint there. It does nothing unless the game is caught, or its hint says
+// that it's too late.
 pub fn Visit.rewind(edit self) {
   claim if (old @game).status() == :caught or (old @hint) == :too_late {
     @place == old @place and @game.is_rewound_from(old @game) and @hint is some(:next(_, _))
@@ -73,18 +99,7 @@ pub fn Visit.rewind(edit self) {
   claim if not (old @game).is_lost() { self == old self }
   claim terminates
 
-  if @game.status() != :caught and @hint != :too_late { return }
-
-  // It ends at the start at the latest, since every farm can be aligned from there.
-  loop {
-    // So a move is only ever taken back from a position that can't be won.
-    invariant @game.is_lost()
-    decreases @game.cranks.size
-
-    @undo()
-    @ask_for_hint()
-    if @hint != :too_late { return }
-  }
+  if @game.status() == :caught or @hint == :too_late { @hint = @back_to_winnable() }
 }
 
 // The verdict says "it can't be done in fewer" of a win in par, and nobody can prove it wrong.
