@@ -24,6 +24,7 @@ pub fn Outing.destination(self) -> Destination {
 pub fn Outing.apply(edit self, step: Step) -> Bool {
   claim result or self == old self
   claim @destination() == (old self).destination()
+  claim if old self is :season(was) { result == was.allows(step) }
   claim if result and old self is :season(was) {
     self is :season(now) and now.steps == was.steps + [step]
   }
@@ -31,7 +32,7 @@ pub fn Outing.apply(edit self, step: Step) -> Bool {
   // The page's claims let this off, so it cranks or rewinds only as its step says.
   claim before Visit.crank(_, made) { step == :crank(made) }
   claim Visit.crank.calls.size <= 1
-  claim if result and step is :crank(_) { Visit.crank called }
+  claim if step is :crank(_) and (result or old self is :farm(_)) { Visit.crank called }
   claim before Visit.back_to_winnable(_) { step == :rewind }
 
   match edit self {
