@@ -1,5 +1,5 @@
 import test_tabs { BrowserTab, css, role, wait }
-import ./player { choose, crank, figures, heading, open, shelve }
+import ./player { choose, crank, figures, heading, open, shelve, visit }
 import ./rules/seasons_played { scoring }
 
 with test_tabs
@@ -80,8 +80,7 @@ test "the season to continue is the last that was played, and not the last that 
   set_time_limit(2m)
   tab = open("/")
   for number in [20, 30, 10, 20] {
-    tab.visit("/?farm=season-{number}")
-    wait(500ms)
+    visit(tab, "/?farm=season-{number}")
     tab.click("Crank A left")
   }
 

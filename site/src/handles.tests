@@ -1,5 +1,5 @@
-import test_tabs { css, open_blank_tab, wait }
-import ./player { facings, figures, report, open }
+import test_tabs { css, wait }
+import ./player { facings, figures, open, report }
 
 with test_tabs
 
@@ -29,12 +29,7 @@ test "the preview goes when the pointer leaves" {
 }
 
 test "a finger's first tap previews, and its second cranks" {
-  tab = open_blank_tab()
-  tab.add_touch_screen()
-  tab.resize(1280, 720)
-  tab.set_frame_rate(4)
-  tab.visit("/")
-  wait(500ms)
+  tab = open("/", pointer: :finger)
   tab.tap("Crank A right")
   expect report(tab) == "Crank A right: A, B, C, D, E, F and G will turn. Tap again to crank it."
   tab.tap("Crank F left")

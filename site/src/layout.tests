@@ -1,6 +1,9 @@
 // Whatever the cards say, all of it can be read without scrolling, in windows of every shape.
-import test_tabs { BoundingBox, BrowserTab, css, open_blank_tab, wait }
-import ./player { can_scroll_report, crank, has_notice, open, report, shelve, windows }
+// Most of these use a touch screen, which has the larger type and the longer previews.
+import test_tabs { BoundingBox, BrowserTab, css, wait }
+import ./player {
+  can_scroll_report, crank, has_notice, open, phone, report, shelve, visit, windows,
+}
 import ./rules/farm { Crank }
 import ./rules/seasons_played { scoring }
 
@@ -58,32 +61,16 @@ fn faults_in_any_window(tab: BrowserTab) -> List<Text> {
   found
 }
 
-// A touch screen has the larger type, and the longer previews.
-fn open_by_touch(address: Str, orders: [Str]) -> BrowserTab {
-  tab = open_blank_tab()
-  tab.add_touch_screen()
-  tab.resize(360, 640)
-  tab.set_frame_rate(4)
-  tab.visit(address)
-  wait(500ms)
-  for order in orders {
-    tab.tap("Crank {order}")
-    tab.tap("Crank {order}")
-    wait(2s)
-  }
-
-  tab
-}
-
 test "the longest lessons fit every window" {
   set_time_limit(2m)
-  expect faults_in_any_window(open_by_touch(each("/?farm=3", "/?farm=6"), [])) == []
+  tab = open(each("/?farm=3", "/?farm=6"), pointer: :finger, size: phone)
+  expect faults_in_any_window(tab) == []
 }
 
 test "the notice of a bad address fits every window, on the farms with the longest lesson and title" {
   set_time_limit(2m)
   (farms_won, title) = each((5, "There and Back"), (11, "Eye of the Storm"))
-  tab = open_by_touch("/", [])
+  tab = open("/", pointer: :finger, size: phone)
   scores = List.filled_by(farms_won, i => "\"{i + 1}\":3").join(",")
   tab.store(:local, "logbook", "\{\"best\":\{{scores}}}")
   tab.visit("/?farm=13")
@@ -93,7 +80,8 @@ test "the notice of a bad address fits every window, on the farms with the longe
 
 test "a long preview, and then a win, fit every window under the longest title" {
   set_time_limit(3m)
-  tab = open_by_touch("/?farm=12", ["E left", "B left", "A right", "C right"])
+  tab = open("/?farm=12", pointer: :finger, size: phone)
+  crank(tab, ["E left", "B left", "A right", "C right"], pointer: :finger)
   tab.tap("Crank B left")
   expect report(tab).ends_with("Wakes cancel at J, Q, R and S. Tap again to crank it.")
   expect faults_in_any_window(tab) == []
@@ -105,15 +93,14 @@ test "a long preview, and then a win, fit every window under the longest title" 
 
 test "a hint that it's too late, and then a loss, fit every window with Rewind and as large an island" {
   set_time_limit(3m)
-  tab = open_by_touch("/?farm=1", ["F right", "F right"])
+  tab = open("/?farm=1", pointer: :finger, size: phone)
+  crank(tab, ["F right", "F right"], pointer: :finger)
   fields = fields_in_every_window(tab)
   tab.tap("Hint")
   expect report(tab).ends_with("Rewind to where it still can be.") and tab.is_visible("Rewind")
   expect faults_in_any_window(tab) == []
   expect fields_in_every_window(tab) == fields
-  tab.tap("Crank F right")
-  tab.tap("Crank F right")
-  wait(2s)
+  crank(tab, ["F right"], pointer: :finger)
   expect tab.is_visible("Caught by the squall") and tab.is_visible("Rewind")
   expect faults_in_any_window(tab) == []
   expect fields_in_every_window(tab) == fields
@@ -127,8 +114,7 @@ test "the longest verdicts fit every window without a touch screen too" {
     ("season-12", "A left, A left, A left, A left", "or go on with no stars."),
   )
 
-  tab = open("/?farm={code}")
-  tab.resize(360, 640)
+  tab = open("/?farm={code}", size: phone)
   crank(tab, orders.split_text(", ").list())
   expect faults_in_any_window(tab) == [] and report(tab).ends_with(ending)
 }
@@ -145,7 +131,7 @@ fn fields_in_every_window(tab: BrowserTab) -> List<BoundingBox> {
 
 test "all that a season's card says fits every window, and leaves the island as much room" {
   set_time_limit(5m)
-  tab = open_by_touch("/?farm=tempest-88", [])
+  tab = open("/?farm=tempest-88", pointer: :finger, size: phone)
   fields = fields_in_every_window(tab)
   (hints, moves, button, ending) = each(
     (0, 0, "", "each cost a spare."),
@@ -163,8 +149,7 @@ test "all that a season's card says fits every window, and leaves the island as 
 
   shelve(tab, season)
   tab.resize(360, 640)
-  tab.visit("/?farm=season-88888")
-  wait(500ms)
+  visit(tab, "/?farm=season-88888")
   if not button.is_empty() { tab.tap(button) }
   expect report(tab).ends_with(ending)
   expect faults_in_any_window(tab) == []
@@ -173,7 +158,7 @@ test "all that a season's card says fits every window, and leaves the island as 
 
 test "the seasons are in sight as Farms opens in any window, even on the tour's last farm" {
   set_time_limit(3m)
-  tab = open_by_touch("/?farm=12", [])
+  tab = open("/?farm=12", pointer: :finger, size: phone)
   shelve(tab, scoring(88888, [3, 3, 3, 3, 3, 3, 3]))
   shelve(tab, scoring(99999, [3]))
   for (width, height) in windows {

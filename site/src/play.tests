@@ -1,6 +1,6 @@
 import test_tabs { css, role, wait }
 import ./player {
-  blank_tab_for, countdown, crank, facings, figures, has_notice, heading, open, report,
+  blank_tab_for, countdown, crank, facings, figures, has_notice, heading, open, report, visit,
 }
 import ./rules/place { Place }
 import ./words
@@ -36,8 +36,7 @@ test "two tabs that play at once each save their own farm's score, and a wild fa
   second.click("Crank A left")
   wait(2s)
   expect first.stored(:local, "logbook") == `{"best":{"1":1,"4":3}}`
-  second.visit("/?farm=breeze-7")
-  wait(500ms)
+  visit(second, "/?farm=breeze-7")
   crank(second, ["C right", "B left"])
   expect second.name_of(css(".stars")) == "3 of 3 stars"
   expect second.stored(:local, "logbook") == `{"best":{"1":1,"4":3}}`
@@ -50,8 +49,7 @@ test "where nothing can be stored, a win on the tour is said to be unsaved, and 
   tab.set_storage_full(true)
   crank(tab, ["C right", "B left"])
   expect tab.is_visible("Next farm") and not tab.has_text(css("body"), notice)
-  tab.visit("/?farm=1")
-  wait(500ms)
+  visit(tab, "/?farm=1")
   crank(tab, ["A right"])
   expect tab.has_text(css("body"), notice)
 }

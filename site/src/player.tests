@@ -4,7 +4,9 @@ import test_tabs { BrowserTab, css, open_blank_tab, wait }
 import ./picture/camera { Camera, Frame, Point }
 import ./rules/diary { Diary }
 import ./rules/farm { Farm }
+import ./rules/game { Game }
 import ./rules/season { Season }
+import ./rules/solver
 
 pub const windows = [
   // Phones that are upright, and then on their sides, most of them less the browser's bars.
@@ -16,22 +18,29 @@ pub const windows = [
   (600, 600), (601, 600), (568, 353), (667, 353), (832, 610), (833, 608), (833, 610),
 ]
 
+const laptop = (1280, 720)
+pub const phone = (360, 640)
+
 pub type Pointer = mouse | finger
 
 // Every frame has to be painted, so the tests run at a low rate.
-pub fn blank_tab_for(pointer: Pointer) -> BrowserTab {
+pub fn blank_tab_for(pointer: Pointer, size: (Int, Int) = laptop) -> BrowserTab {
   tab = open_blank_tab()
   if pointer == :finger { tab.add_touch_screen() }
-  tab.resize(1280, 720)
+  tab.resize(size.0, size.1)
   tab.set_frame_rate(4)
   tab
 }
 
-pub fn open(address: Str, pointer: Pointer = :mouse) -> BrowserTab {
-  tab = blank_tab_for(pointer)
+pub fn open(address: Str, pointer: Pointer = :mouse, size: (Int, Int) = laptop) -> BrowserTab {
+  tab = blank_tab_for(pointer, size: size)
+  visit(tab, address)
+  tab
+}
+
+pub fn visit(tab: BrowserTab, address: Str) {
   tab.visit(address)
   wait(500ms)
-  tab
 }
 
 pub fn reload(tab: BrowserTab) {
@@ -44,10 +53,15 @@ pub fn shelve(tab: BrowserTab, season: Season, turn: Int = 1) {
   tab.store(:local, "season/{season.number}", json.encode(Diary.of(season, turn)))
 }
 
-// Each order is a button's label without its first word, such as "A left".
-pub fn crank(tab: BrowserTab, orders: [Str]) {
+// Each order is a button's label without its first word, such as "A left". A finger taps once to
+// preview, and again to crank.
+pub fn crank(tab: BrowserTab, orders: [Str], pointer: Pointer = :mouse) {
   for order in orders {
-    tab.click("Crank {order}")
+    match pointer {
+      :mouse => tab.click("Crank {order}")
+      :finger => for _ in 0..2 { tab.tap("Crank {order}") }
+    }
+
     wait(2s)
   }
 }
@@ -84,9 +98,12 @@ pub fn figures(tab: BrowserTab) -> List<Text> { tab.texts(css("dd")) }
 // A season's spares, and its stars so far.
 pub fn standing(tab: BrowserTab) -> Text { tab.texts(css(".standing span")).join(", ") }
 
-// The farm, how many turbines face the storm, the moves, the spares and the stars.
+// The farm, how many turbines face the storm, and the moves. In a season the farm goes by its
+// number, and the spares and the stars follow.
 pub fn card(tab: BrowserTab) -> Text {
-  "{heading(tab)[0]}, {figures(tab)[..2].join(", ")}, {standing(tab)}"
+  (position, in_season) = (figures(tab)[..2].join(", "), standing(tab))
+  if in_season.is_empty() { return "{heading(tab)[1]}, {position}" }
+  "{heading(tab)[0]}, {position}, {in_season}"
 }
 
 pub fn facings(tab: BrowserTab) -> List<Text> {
@@ -111,3 +128,6 @@ pub fn is_warning(tab: BrowserTab) -> Bool { tab.has_text(css("body"), "couldn't
 pub const notice = "That address names no farm, so here is the tour."
 
 pub fn has_notice(tab: BrowserTab) -> Bool { tab.is_visible(notice) }
+
+// The wandering players' models go by this, and not by the hints or Rewind that they check.
+pub fn is_lost(game: Game) -> Bool { solver.shortest_plan(game.farm, game.moves_left()) is none }

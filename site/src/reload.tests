@@ -1,7 +1,8 @@
 // A tab keeps its game through a reload.
-import test_tabs { BrowserTab, css, open_blank_tab, wait }
+import test_tabs { BrowserTab, css, wait }
 import ./player {
-  choose, countdown, crank, facings, figures, has_notice, heading, is_warning, open, reload, report,
+  blank_tab_for, card, choose, countdown, crank, facings, figures, has_notice, is_warning, open,
+  reload, report, visit,
 }
 
 with test_tabs
@@ -82,8 +83,7 @@ test "opening another farm drops the game" {
 test "a game that comes back never hides the notice of a new address" {
   tab = open("/")
   crank(tab, ["A left"])
-  tab.visit("/?farm=fog-1")
-  wait(500ms)
+  visit(tab, "/?farm=fog-1")
   expect has_notice(tab) and figures(tab)[1] == "0"
   crank(tab, ["A left"])
   reload(tab)
@@ -110,11 +110,9 @@ test "a game that was damaged, or has been won, starts afresh with no warning an
 }
 
 test "with storage full from the start, play goes on with no warning" {
-  tab = open_blank_tab()
-  tab.set_frame_rate(4)
+  tab = blank_tab_for(:mouse)
   tab.set_storage_full(true)
-  tab.visit("/?farm=gale-4821")
-  wait(500ms)
+  visit(tab, "/?farm=gale-4821")
   crank(tab, ["A left"])
   expect figures(tab) == ["7 of 14", "1", "3"] and not is_warning(tab)
   reload(tab)
@@ -141,21 +139,19 @@ fn replaying_first_farm(address: Str) -> BrowserTab {
   tab
 }
 
-fn shown(tab: BrowserTab) -> Text { "{heading(tab)[1]}, {figures(tab)[..2].join(", ")}" }
-
 test "at an address that names no farm, a game comes back even if its farm has stars" {
   set_time_limit(2m)
   (address, is_stray) = each(("/", false), ("/?farm=99", true))
   tab = replaying_first_farm(address)
   reload(tab)
-  expect shown(tab) == "First Gust, 3 of 7, 1" and not has_notice(tab)
+  expect card(tab) == "First Gust, 3 of 7, 1" and not has_notice(tab)
   tab.click("Farms")
   expect tab.is_visible("3 of 36 stars")
   tab.click("Close")
   tab.click("Undo")
   crank(tab, ["A right"])
   reload(tab)
-  expect shown(tab) == "Crooked Lane, 0 of 7, 0" and has_notice(tab) == is_stray
+  expect card(tab) == "Crooked Lane, 0 of 7, 0" and has_notice(tab) == is_stray
 }
 
 test "with no move to bring back, or on arriving from another address, the tour goes on" {
@@ -172,7 +168,7 @@ test "with no move to bring back, or on arriving from another address, the tour 
   tab = replaying_first_farm(left_at)
   if way == "Undo" { tab.click(way) } else { tab.visit(way) }
   if way == "Undo" { tab.reload() }
-  expect shown(tab) == "Crooked Lane, 0 of 7, 0"
+  expect card(tab) == "Crooked Lane, 0 of 7, 0"
 }
 
 test "a game comes back after another tab has won its farm, and the tour still goes on from there" {
@@ -181,12 +177,12 @@ test "a game comes back after another tab has won its farm, and the tour still g
   crank(tab, ["B left"])
   tab.store(:local, "logbook", `{"best":{"1":3}}`)
   for _ in 0..2 { reload(tab) }
-  expect shown(tab) == "First Gust, 3 of 7, 1" and tab.address() == "/"
+  expect card(tab) == "First Gust, 3 of 7, 1" and tab.address() == "/"
   (tile, opened) =
     each(("1. First Gust", "First Gust, 3 of 7, 1"), ("2. Crooked Lane", "Crooked Lane, 0 of 7, 0"))
 
   choose(tab, tile)
-  expect shown(tab) == opened
+  expect card(tab) == opened
   tab.back()
-  expect shown(tab) == "Crooked Lane, 0 of 7, 0"
+  expect card(tab) == "Crooked Lane, 0 of 7, 0"
 }

@@ -1,23 +1,20 @@
 // Rewind, outside a season.
-import test_tabs { BrowserTab, css, wait }
-import ./player { crank, figures, open, reload, report }
+import test_tabs { css, wait }
+import ./player { card, crank, figures, open, reload, report }
 
 with test_tabs
-
-// How many turbines face the storm, and the moves made.
-fn position(tab: BrowserTab) -> Text { figures(tab)[..2].join(", ") }
 
 test "Rewind waits for a hint to say that it's too late, and can go back to the start" {
   set_time_limit(2m)
   tab = open("/?farm=12")
   crank(tab, ["A left", "A left", "A left"])
   tab.press("w")
-  expect position(tab) == "4 of 19, 3" and not tab.is_visible("Rewind")
+  expect card(tab) == "Eye of the Storm, 4 of 19, 3" and not tab.is_visible("Rewind")
   tab.click("Hint")
   expect report(tab).ends_with("can't be aligned in time. Rewind to where it still can be.")
   expect ["Undo", "Restart", "Hint", "Rewind"].all(tool => tab.is_enabled(tool))
   tab.click("Rewind")
-  expect position(tab) == "3 of 19, 0" and not tab.is_visible("Rewind")
+  expect card(tab) == "Eye of the Storm, 3 of 19, 0" and not tab.is_visible("Rewind")
   expect report(tab) == "Hint: Crank E left. It's the first of 5 moves that align the farm."
 }
 
@@ -28,7 +25,7 @@ test "W goes back only as far as one star needs, and then does nothing" {
   tab.press("h")
   for _ in 0..2 {
     tab.press("w")
-    expect position(tab) == "4 of 10, 2" and report(tab).contains("the first of 2 moves")
+    expect card(tab) == "Breeze 84, 4 of 10, 2" and report(tab).contains("the first of 2 moves")
   }
 
   crank(tab, ["A left", "J right"])
@@ -42,11 +39,11 @@ test "a reload finds the game where Rewind left it, with its earlier moves" {
   crank(tab, ["C left", "N left", "M left", "L left"])
   tab.click("Hint")
   tab.click("Rewind")
-  expect position(tab) == "6 of 14, 2" and report(tab).contains("the first of 3 moves")
+  expect card(tab) == "Gale 86, 6 of 14, 2" and report(tab).contains("the first of 3 moves")
   reload(tab)
-  expect position(tab) == "6 of 14, 2" and not report(tab).starts_with("Hint")
+  expect card(tab) == "Gale 86, 6 of 14, 2" and not report(tab).starts_with("Hint")
   tab.click("Undo")
-  expect position(tab) == "7 of 14, 1"
+  expect card(tab) == "Gale 86, 7 of 14, 1"
 }
 
 test "Rewind is offered unasked once the player is shown as caught, and after a reload" {
@@ -57,10 +54,10 @@ test "Rewind is offered unasked once the player is shown as caught, and after a 
   tab.press("w")
   expect figures(tab)[1] == "4" and not tab.is_visible("Rewind")
   wait(2s)
-  expect position(tab) == "2 of 10, 4" and tab.is_visible("Rewind")
+  expect card(tab) == "Breeze 84, 2 of 10, 4" and tab.is_visible("Rewind")
   if each(false, true) { reload(tab) }
   tab.click("Rewind")
-  expect position(tab) == "4 of 10, 0"
+  expect card(tab) == "Breeze 84, 4 of 10, 0"
   expect report(tab) == "Hint: Crank D right. It's the first of 2 moves that align the farm."
 }
 
@@ -70,7 +67,7 @@ test "a win after Rewind earns all its stars" {
   tab.click("Hint")
   tab.click("Rewind")
   crank(tab, ["A right"])
-  expect position(tab) == "7 of 7, 1"
+  expect card(tab) == "First Gust, 7 of 7, 1"
   tab.click("Farms")
   expect tab.is_visible("3 of 36 stars")
 }
@@ -81,11 +78,11 @@ test "the offer goes with the hint, after an Undo, a move or a reload" {
   crank(tab, ["A left", "A left"])
   tab.click("Hint")
   tab.click("Undo")
-  expect position(tab) == "2 of 10, 1"
+  expect card(tab) == "Dead Calm, 2 of 10, 1"
   for withdrawal in ["reload", "move", "none"] {
-    was = position(tab)
+    was = card(tab)
     tab.press("w")
-    expect position(tab) == was and not tab.is_visible("Rewind")
+    expect card(tab) == was and not tab.is_visible("Rewind")
     tab.click("Hint")
     expect tab.is_visible("Rewind")
     if withdrawal == "reload" { reload(tab) }
@@ -106,9 +103,9 @@ test "a preview leaves the offer standing, and gives way to Rewind's hint" {
 test "if only the last move was a slip, Rewind takes back just that one" {
   tab = open("/?farm=1")
   crank(tab, ["F left", "A right", "F left"])
-  expect position(tab) == "6 of 7, 3"
+  expect card(tab) == "First Gust, 6 of 7, 3"
   expect report(tab).ends_with("1 turbine wasn't facing it. Rewind, or start again.")
   tab.press("w")
-  expect position(tab) == "6 of 7, 2"
+  expect card(tab) == "First Gust, 6 of 7, 2"
   expect report(tab) == "Hint: Crank F right, and the whole farm will face the storm."
 }

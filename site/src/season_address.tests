@@ -1,6 +1,6 @@
 // A season has an address of its own, and keeps apart from the tab's ordinary game.
-import test_tabs { wait }
-import ./player { choose, crank, facings, figures, has_notice, heading, open, reload }
+import test_tabs
+import ./player { choose, crank, facings, figures, has_notice, heading, open, reload, visit }
 
 with test_tabs
 
@@ -9,8 +9,7 @@ test "a season's address opens its first farm, in any capitals, and never change
   address = each("/?farm=season-12", "/?farm=SEASON-12")
   tab = open("/?farm=breeze-84")
   turbines = facings(tab)
-  tab.visit(address)
-  wait(500ms)
+  visit(tab, address)
   expect heading(tab) == ["Farm 1 of 7", "Season 12"] and figures(tab) == ["4 of 10", "0", "2"]
   expect facings(tab) == turbines and not has_notice(tab)
   crank(tab, ["D right", "A left"])
@@ -29,8 +28,7 @@ test "a season drops the tab's game, and shares no move with the same farm as a 
   set_time_limit(2m)
   tab = open("/?farm=breeze-84")
   crank(tab, ["A left"])
-  tab.visit("/?farm=season-12")
-  wait(500ms)
+  visit(tab, "/?farm=season-12")
   expect figures(tab)[1] == "0"
   crank(tab, ["A left", "A left"])
   tab.visit("/?farm=breeze-84")

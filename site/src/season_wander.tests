@@ -2,10 +2,9 @@
 // each act, both tabs have to show what a plain model of the season says that they should.
 import random { Rng }
 import test_tabs { BrowserTab, wait }
-import ./player { choose, figures, heading, open, report, standing }
+import ./player { choose, figures, heading, is_lost, open, report, standing }
 import ./rules/farm { Crank }
 import ./rules/game { Game }
-import ./rules/solver
 import ./rules/wild { Force }
 import ./words
 
@@ -18,8 +17,6 @@ const forces = [Force.breeze, :breeze, :gale, :gale, :tempest, :tempest, :tempes
 data Model { farm: Int = 0, game: Game, spares: Int = 5, stars: Int = 0, has_hint: Bool = false }
 
 fn game_on(farm: Int) -> Game { Game(wild.generate(forces[farm], 84 + farm)) }
-
-fn is_lost(game: Game) -> Bool { solver.shortest_plan(game.farm, game.moves_left()) is none }
 
 // `slips` is how many moves in four are stray ones.
 fn make_move(tab: BrowserTab, edit model: Model, edit rng: Rng, slips: Int = 1) {

@@ -1,8 +1,9 @@
 // A season gets one try, whatever is done with reloads, Back, tabs and storage.
 import json
-import test_tabs { BrowserTab, css, open_blank_tab, wait }
+import test_tabs { css, wait }
 import ./player {
-  card, choose, crank, figures, heading, is_warning, open, reload, report, shelve, standing,
+  blank_tab_for, card, choose, crank, figures, is_warning, open, reload, report, shelve, standing,
+  visit,
 }
 import ./rules/seasons_played { scoring }
 
@@ -94,8 +95,7 @@ test "a damaged season starts afresh, and harms neither another nor the tour's s
     `{"number":12,"steps":["hint"],"ending":{"stars":21,"spares":5},"turn":2}`,
   )
 
-  tab = open_blank_tab()
-  tab.set_frame_rate(4)
+  tab = blank_tab_for(:mouse)
   tab.store(:local, "season/12", damaged)
   tab.store(:local, "logbook", `{"best":{"1":3}}`)
   shelve(tab, scoring(13, [3]))
@@ -112,11 +112,9 @@ test "a damaged season starts afresh, and harms neither another nor the tour's s
 
 test "with storage full, a season warns once, charges its spares, and is stored when there's room" {
   set_time_limit(3m)
-  tab = open_blank_tab()
-  tab.set_frame_rate(4)
+  tab = blank_tab_for(:mouse)
   tab.set_storage_full(true)
-  tab.visit(address)
-  wait(500ms)
+  visit(tab, address)
   crank(tab, ["A left"])
   expect card(tab) == "Farm 1 of 7, 7 of 10, 1, 5 spares, 0 stars" and is_warning(tab)
   tab.click("Undo")

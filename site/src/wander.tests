@@ -2,12 +2,11 @@
 // After each step, the page has to show what a plain model says that it should.
 import random { Rng }
 import test_tabs { BrowserTab, css, wait }
-import ./player { choose, facings, figures, open }
+import ./player { choose, facings, figures, is_lost, open }
 import ./rules/compass { Side }
 import ./rules/farm { Crank }
 import ./rules/game { Game }
 import ./rules/place { Place }
-import ./rules/solver
 import ./words
 
 with test_tabs
@@ -29,8 +28,6 @@ fn make_moves(tab: BrowserTab, edit game: Game, edit rng: Rng) {
     tab.click(words.order(crank))
   }
 }
-
-fn is_lost(game: Game) -> Bool { solver.shortest_plan(game.farm, game.moves_left()) is none }
 
 fn take_step(tab: BrowserTab, edit model: Model, step: Step) {
   other = if model.place == :stop(0) { Place.stop(1) } else { Place.stop(0) }
