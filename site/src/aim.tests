@@ -72,6 +72,19 @@ test "the side of a dial cranks its own turbine" {
   expect figures(tab)[..2] == ["2 of 19", "1"]
 }
 
+test "pointing at a turbine's dial or beside its hub picks that turbine, in the densest farm" {
+  set_time_limit(2m)
+  (tab, start) = (open("/?farm=12"), start_of("12"))
+  lens = lens_on(tab, start)
+  for turbine, name in ["A", "B", "C", "D", "E", "F", "G", "H", "I", "J"] {
+    drawn = figure_of(start.turbines[turbine], lens)
+    for (side, across, down) in [("left", -0.15, 0.0), ("right", 0.15, -0.6)] {
+      point = drawn.foot + Point { x: across, y: down } * drawn.unit
+      expect pick(tab, :mouse, point) == "Crank {name} {side}:"
+    }
+  }
+}
+
 test "each half of each letter previews its own crank, on the densest farms" {
   set_time_limit(3m)
   code = each("12", "tempest-88")

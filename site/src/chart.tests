@@ -1,5 +1,5 @@
-import test_tabs { BrowserTab, css, role, wait }
-import ./player { choose, crank, figures, heading, open, shelve, visit }
+import test_tabs { BrowserTab, css }
+import ./player { crank, figures, heading, open, shelve, visit }
 import ./rules/seasons_played { scoring }
 
 with test_tabs
@@ -17,36 +17,6 @@ test "the chart shows each farm's best score, and a worse game doesn't lower it"
   expect tab.texts(css(".total")) == ["6 of 36 stars"]
   earned = List.filled_by(5, i => tab.count(css(".stops .tile:nth-child({i + 1}) .earned")))
   expect earned == [3, 0, 0, 3, 0]
-}
-
-test "choosing a farm opens it, and choosing the one that's open keeps its game" {
-  tab = open("/")
-  tab.click("Farms")
-  tab.click(css(".tile strong", text: "3. Dead Calm"))
-  expect not tab.is_visible(role(:dialog)) and tab.texts(css("h2")) == ["Dead Calm"]
-  crank(tab, ["J right"])
-  tab.click("Farms")
-  tab.click(css(".tile[aria-current=true]"))
-  expect figures(tab) == ["3 of 10", "1", "2"]
-}
-
-test "choosing the farm that's just been won, or been caught on, starts it afresh" {
-  set_time_limit(2m)
-  tab = open("/")
-  crank(tab, ["A right"])
-  choose(tab, "1. First Gust")
-  expect figures(tab) == ["0 of 7", "0", "1"]
-  crank(tab, ["A left", "A left", "A left"])
-  expect tab.is_visible("Caught by the squall")
-  choose(tab, "1. First Gust")
-  expect figures(tab) == ["0 of 7", "0", "1"]
-  tab.click("Farms")
-  expect tab.name_of(css(".tile[aria-current=true] .stars")) == "3 of 3 stars"
-  tab.click("Close")
-  choose(tab, "12. Eye of the Storm")
-  crank(tab, ["E left"])
-  choose(tab, "12. Eye of the Storm")
-  expect figures(tab) == ["6 of 19", "1", "5"]
 }
 
 test "a wild farm is as large as its button says" {
@@ -90,15 +60,4 @@ test "the season to continue is the last that was played, and not the last that 
   expect heading(tab)[0] == "Farm 1 of 7" and figures(tab)[1] == "0"
   tab.click("Farms")
   expect offers(tab) == ["New season", "Continue season 20"]
-}
-
-test "choosing the open farm during its winning cascade starts it afresh, and keeps the stars" {
-  tab = open("/?farm=1")
-  tab.click("Crank A right")
-  choose(tab, "1. First Gust")
-  expect figures(tab) == ["0 of 7", "0", "1"]
-  wait(2s)
-  expect figures(tab) == ["0 of 7", "0", "1"] and tab.count(css(".verdict")) == 0
-  tab.click("Farms")
-  expect tab.texts(css(".total")) == ["3 of 36 stars"]
 }

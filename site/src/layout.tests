@@ -1,9 +1,7 @@
 // Whatever the cards say, all of it can be read without scrolling, in windows of every shape.
 // Most of these use a touch screen, which has the larger type and the longer previews.
 import test_tabs { BoundingBox, BrowserTab, css, wait }
-import ./player {
-  can_scroll_report, crank, has_notice, open, phone, report, shelve, visit, windows,
-}
+import ./player { crank, has_notice, open, phone, report, shelve, visit, windows }
 import ./rules/farm { Crank }
 import ./rules/seasons_played { scoring }
 
@@ -14,6 +12,15 @@ fn is_inside(inner: BoundingBox, outer: BoundingBox) -> Bool {
     and outer.y <= inner.y
     and inner.x + inner.width <= outer.x + outer.width
     and inner.y + inner.height <= outer.y + outer.height
+}
+
+// Turns the wheel over the report, which would scroll its box or else the whole card.
+fn can_scroll_report(tab: BrowserTab) -> Bool {
+  before = tab.bounding_boxes(css(".report > *"))
+  tab.scroll_by(css(".report"), 0.0, 200.0)
+  if tab.bounding_boxes(css(".report > *")) == before { return false }
+  tab.scroll_by(css(".report"), 0.0, -200.0)
+  true
 }
 
 // A box, and what has to fit in it without overlapping.
@@ -169,5 +176,52 @@ test "the seasons are in sight as Farms opens in any window, even on the tour's 
     expect parts.size == 3 and parts.all(part => is_inside(part, box))
     expect tab.is_focused(css(".tile[aria-current=true]"))
     tab.press("escape")
+  }
+}
+
+test "on a phone, no card covers a turbine, and a verdict doesn't move the farm" {
+  set_time_limit(2m)
+  (width, height) = each((360, 640), (844, 390))
+  tab = open("/")
+  tab.resize(width, height)
+  wait(500ms)
+  pairs = tab.bounding_boxes(css(".pair"))
+  cards = tab.bounding_boxes(css(".glass, .countdown"))
+  expect pairs.all(pair => not cards.any(card => card.overlaps(pair)))
+  expect not tab.overflows_horizontally(css("html"))
+  crank(tab, ["A right"])
+  expect tab.bounding_boxes(css(".pair")) == pairs
+}
+
+test "the lesson shows once, on a phone too" {
+  (width, height) = each((1280, 720), (375, 667))
+  tab = open("/?farm=4")
+  tab.resize(width, height)
+  expect tab.screen().split_text("Order matters.").list().size == 2
+}
+
+test "on a small phone that's on its side, the tools fit their card and leave the preview clear" {
+  tab = open("/?farm=10")
+  tab.resize(568, 300)
+  wait(500ms)
+  tab.hover("Crank A left")
+  expect not tab.overflows_horizontally(css(".panel"))
+  expect not tab.bounding_box(css(".tools")).overlaps(tab.bounding_box(css(".report")))
+}
+
+test "a caught player's advice can be read on a phone without scrolling" {
+  set_time_limit(2m)
+  (code, advice) = each(
+    ("breeze-84", "Rewind, or start again."),
+    ("season-12", "Use a spare, or go on with no stars."),
+  )
+
+  tab = open("/?farm={code}", pointer: :finger)
+  tab.resize(360, 640)
+  crank(tab, ["A left", "A left", "A left", "A left"])
+  for (width, height) in [(360, 640), (320, 568), (390, 800)] {
+    tab.resize(width, height)
+    expect not can_scroll_report(tab)
+    expect tab.texts(css(".verdict p")) == ["8 turbines weren't facing it. {advice}"]
   }
 }

@@ -1,4 +1,4 @@
-import test_tabs { css, wait }
+import test_tabs { css }
 import ./player { crank, open, report }
 
 with test_tabs
@@ -42,20 +42,4 @@ test "the first farm shows its move unasked, and there's no hint during a cascad
   expect tab.name_of(css(".beckoning")) == "Crank A right" and tab.is_enabled("Hint")
   tab.click("Crank A left")
   expect tab.count(css(".beckoning")) == 0 and tab.is_disabled("Hint")
-}
-
-test "the lesson shows once, on a phone too" {
-  (width, height) = each((1280, 720), (375, 667))
-  tab = open("/?farm=4")
-  tab.resize(width, height)
-  expect tab.screen().split_text("Order matters.").list().size == 2
-}
-
-test "on a small phone that's on its side, the tools fit their card and leave the preview clear" {
-  tab = open("/?farm=10")
-  tab.resize(568, 300)
-  wait(500ms)
-  tab.hover("Crank A left")
-  expect not tab.overflows_horizontally(css(".panel"))
-  expect not tab.bounding_box(css(".tools")).overlaps(tab.bounding_box(css(".report")))
 }

@@ -112,15 +112,6 @@ pub fn facings(tab: BrowserTab) -> List<Text> {
 
 pub fn report(tab: BrowserTab) -> Text { tab.texts(css(".report")).join("") }
 
-// Turns the wheel over the report, which would scroll its box or else the whole card.
-pub fn can_scroll_report(tab: BrowserTab) -> Bool {
-  before = tab.bounding_boxes(css(".report > *"))
-  tab.scroll_by(css(".report"), 0.0, 200.0)
-  if tab.bounding_boxes(css(".report > *")) == before { return false }
-  tab.scroll_by(css(".report"), 0.0, -200.0)
-  true
-}
-
 pub fn countdown(tab: BrowserTab) -> Text { tab.texts(css(".countdown")).join("") }
 
 pub fn is_warning(tab: BrowserTab) -> Bool { tab.has_text(css("body"), "couldn't be saved") }

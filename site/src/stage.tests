@@ -59,6 +59,14 @@ fn badges(tab: BrowserTab, stop: Int) -> List<Str> {
   List.filled_by(tab.count(css(".pair")), turbine => paint_near(tab, stop, turbine, -0.066, 0.289))
 }
 
+test "the page opens on a green island in a blue sea" {
+  tab = open("/")
+  land = tab.color_at(css("canvas"), 820.0, 590.0)
+  sea = tab.color_at(css("canvas"), 1270.0, 400.0)
+  expect land.g > land.r + 40 and land.g > land.b + 40
+  expect sea.b > sea.g > sea.r
+}
+
 test "a dial's needle points the way that its turbine faces" {
   tab = open_still("/")
 
@@ -178,18 +186,6 @@ test "a wake is painted between a turbine and the one that it strikes" {
   expect blue > green
   (red, _, less_blue) = color_near(tab, 0, 3, 0.33, 0.38)
   expect red > less_blue + 70
-}
-
-test "pointing at a turbine's dial or beside its hub picks that turbine, in the densest farm" {
-  set_time_limit(2m)
-  tab = open("/?farm=12")
-  for turbine, name in ["A", "B", "C", "D", "E", "F", "G", "H", "I", "J"] {
-    for (side, across, down) in [("left", -0.15, 0.0), ("right", 0.15, -0.6)] {
-      point = point_near(tab, 11, turbine, across, down)
-      tab.point_at(css("main"), point.x, point.y)
-      expect tab.texts(css(".report strong")) == ["Crank {name} {side}:"]
-    }
-  }
 }
 
 test "a turbine that won't swing throws no wake in the preview" {

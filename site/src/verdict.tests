@@ -1,5 +1,5 @@
 import test_tabs { css, wait }
-import ./player { can_scroll_report, countdown, crank, figures, open }
+import ./player { countdown, crank, figures, open }
 
 with test_tabs
 
@@ -39,21 +39,4 @@ test "the squall counts down, catches the farm, and goes back for an Undo" {
   tab.click("Undo")
   expect countdown(tab) == "Squall in 1 move" and figures(tab) == ["1 of 7", "2", "1"]
   expect tab.is_enabled("Crank A right")
-}
-
-test "a caught player's advice can be read on a phone without scrolling" {
-  set_time_limit(2m)
-  (code, advice) = each(
-    ("breeze-84", "Rewind, or start again."),
-    ("season-12", "Use a spare, or go on with no stars."),
-  )
-
-  tab = open("/?farm={code}", pointer: :finger)
-  tab.resize(360, 640)
-  crank(tab, ["A left", "A left", "A left", "A left"])
-  for (width, height) in [(360, 640), (320, 568), (390, 800)] {
-    tab.resize(width, height)
-    expect not can_scroll_report(tab)
-    expect tab.texts(css(".verdict p")) == ["8 turbines weren't facing it. {advice}"]
-  }
 }

@@ -1,8 +1,8 @@
 // A tab keeps its game through a reload.
 import test_tabs { BrowserTab, css, wait }
 import ./player {
-  blank_tab_for, card, choose, countdown, crank, facings, figures, has_notice, is_warning, open,
-  reload, report, visit,
+  blank_tab_for, card, choose, countdown, crank, facings, figures, has_notice, heading, is_warning,
+  open, reload, report, visit,
 }
 
 with test_tabs
@@ -185,4 +185,19 @@ test "a game comes back after another tab has won its farm, and the tour still g
   expect card(tab) == opened
   tab.back()
   expect card(tab) == "Crooked Lane, 0 of 7, 0"
+}
+
+test "a season drops the tab's game, and shares no move with the same farm as a wild one" {
+  set_time_limit(2m)
+  tab = open("/?farm=breeze-84")
+  crank(tab, ["A left"])
+  visit(tab, "/?farm=season-12")
+  expect figures(tab)[1] == "0"
+  crank(tab, ["A left", "A left"])
+  tab.visit("/?farm=breeze-84")
+  expect heading(tab) == ["Wild farm", "Breeze 84"] and figures(tab)[1] == "0"
+  tab.visit("/?farm=season-12")
+  choose(tab, "3. Dead Calm")
+  tab.back()
+  expect heading(tab)[1] == "Season 12" and figures(tab)[1] == "2"
 }
