@@ -1,5 +1,8 @@
 """Drives Chromium for the scripts beside this file."""
-import functools, http.server, json, os, shutil, subprocess, sys, tempfile, threading, time
+import contextlib, functools, http.server, json, os, shutil, subprocess, sys
+import tempfile, threading, time
+
+BOXES = "selector => [...document.querySelectorAll(selector)].map(it => it.getBoundingClientRect().toJSON())"
 
 
 class Files(http.server.SimpleHTTPRequestHandler):
@@ -70,6 +73,64 @@ class Tab:
         deadline = time.monotonic() + 60
         while not self.read(code):
             assert time.monotonic() < deadline, f"this never came true: {code}"
+
+    def resize(self, width, height):
+        self.call(
+            "Emulation.setDeviceMetricsOverride",
+            width=width, height=height, deviceScaleFactor=1, mobile=False,
+        )
+
+    def boxes(self, selector):
+        """Where each match that shows is."""
+        return [box for box in self.read(f"({BOXES})({json.dumps(selector)})") if box["width"] > 0]
+
+    def middle_of(self, selector):
+        [box] = self.boxes(selector)
+        return {"x": box["x"] + box["width"] / 2, "y": box["y"] + box["height"] / 2}
+
+    def text_of(self, selector):
+        return self.read(f"document.querySelector({json.dumps(selector)}).innerText")
+
+    def moves(self):
+        return int(self.text_of(".panel dl > :nth-child(2) dd"))
+
+    @contextlib.contextmanager
+    def until_clicked(self):
+        """Waits for the page to get a click, since a tap's comes a little after it has ended."""
+        self.read("{ window.clicked = false; onclick = () => { window.clicked = true } }")
+        yield
+        self.wait_for("window.clicked")
+
+    def hover(self, point, kind="mouse"):
+        self.call("Input.dispatchMouseEvent", type="mouseMoved", pointerType=kind, **point)
+
+    def press(self, point, kind="mouse", slip=0):
+        """Presses a mouse or a pen there, and lets go `slip` pixels lower down."""
+        send = functools.partial(
+            self.call, "Input.dispatchMouseEvent", pointerType=kind, button="left", **point
+        )
+        with self.until_clicked():
+            send(type="mousePressed", clickCount=1, force=0.5)
+            if slip:
+                send(type="mouseMoved", buttons=1, force=0.5, y=point["y"] + slip)
+            send(type="mouseReleased", clickCount=1, y=point["y"] + slip)
+
+    def tap(self, point, radius=1):
+        finger = {**point, "radiusX": radius, "radiusY": radius}
+        with self.until_clicked():
+            self.call("Input.dispatchTouchEvent", type="touchStart", touchPoints=[finger])
+            self.call("Input.dispatchTouchEvent", type="touchEnd", touchPoints=[])
+
+    def click(self, selector):
+        point = self.middle_of(selector)
+        self.hover(point)
+        self.press(point)
+
+    def crank(self, crank):
+        """Makes a crank such as "0-left", and doesn't wait for its cascade."""
+        moves = self.moves()
+        self.click(f"#crank-{crank}")
+        assert self.moves() == moves + 1, f"{crank} wasn't cranked"
 
 
 def run(make_tab, check):

@@ -22,8 +22,6 @@ DECODE = """async png => {
   };
 }"""
 
-BOXES = "selector => [...document.querySelectorAll(selector)].map(it => it.getBoundingClientRect().toJSON())"
-
 WORDS = """selector => [...document.querySelectorAll(`:is(${selector}) *`)]
   .flatMap(element => [...element.childNodes])
   .filter(node => node instanceof Text && node.data.trim())
@@ -44,9 +42,6 @@ def contrast(one, other):
 
 
 class Tab(chromium.Tab):
-    def boxes(self, selector):
-        return [box for box in self.read(f"({BOXES})({json.dumps(selector)})") if box["width"] > 0]
-
     def look_at(self, boxes):
         """The luminances in each box, once the page's transitions have ended."""
         self.wait_for("document.getAnimations().every(it => it.effect.target.closest('.handles'))")
@@ -56,20 +51,10 @@ class Tab(chromium.Tab):
     def set_visibility(self, selector, value):
         self.read(f"document.querySelectorAll('{selector}').forEach(it => it.style.visibility = '{value}')")
 
-    def point_at(self, selector):
-        [box] = self.boxes(selector)
-        point = {"x": box["x"] + box["width"] / 2, "y": box["y"] + box["height"] / 2}
-        self.call("Input.dispatchMouseEvent", type="mouseMoved", **point)
-        return point
-
-    def click(self, selector):
-        point = self.point_at(selector)
-        for step in ["mousePressed", "mouseReleased"]:
-            self.call("Input.dispatchMouseEvent", type=step, button="left", clickCount=1, **point)
-
-    def crank(self, *cranks):
+    def play(self, *cranks):
+        """Makes each crank, and waits for its cascade to end."""
         for crank in cranks:
-            self.click(f"#crank-{crank}")
+            self.crank(crank)
             self.wait_for("document.querySelector('.aimed, .verdict') != null")
 
 
@@ -122,16 +107,16 @@ def finished_season():
 
 def faults(tab):
     tab.visit("farm=1")
-    tab.crank("0-right")
+    tab.play("0-right")
     yield from unreadable(tab, CARDS)
 
     # Mute is looked at under the pointer, and then without it.
     tab.visit("farm=2")
-    tab.crank("0-left")
+    tab.play("0-left")
     tab.click("[aria-label=Mute]")
     assert tab.boxes("[aria-label=Mute][aria-pressed=true]")
     yield from unreadable(tab, CARDS)
-    tab.point_at("#crank-0-right")
+    tab.hover(tab.middle_of("#crank-0-right"))
     yield from unreadable(tab, CARDS)
     assert len(tab.boxes(".pips i")) == 4 and len(tab.boxes(".spent")) == 1
     yield from alike(tab, ".pips i:not(.spent)", ".spent")
@@ -147,7 +132,7 @@ def faults(tab):
     # A season's buttons are off, and then Rewind is among them.
     tab.visit("farm=season-13")
     yield from unreadable(tab, CARDS)
-    tab.crank(*["9-left"] * 4)
+    tab.play(*["9-left"] * 4)
     yield from unreadable(tab, CARDS)
     tab.read(f"localStorage['season/12'] = '{finished_season()}'")
     tab.visit("farm=season-12")
@@ -158,7 +143,7 @@ def faults(tab):
     tab.read("""localStorage.logbook = '{"best":{"3":2}}'""")
     tab.visit("farm=3")
     tab.click("[aria-label=Farms]")
-    tab.point_at(".tile[aria-current=true]")
+    tab.hover(tab.middle_of(".tile[aria-current=true]"))
     yield from unreadable(tab, "dialog")
     yield from stars_alike(tab, ".tile[aria-current=true]")
 
@@ -166,9 +151,7 @@ def faults(tab):
 def check(tab):
     # The window is tall enough that no dialog has to be scrolled.
     tab.call("Emulation.setTouchEmulationEnabled", enabled=False)
-    tab.call(
-        "Emulation.setDeviceMetricsOverride", width=700, height=1200, deviceScaleFactor=1, mobile=False
-    )
+    tab.resize(700, 1200)
     found = []
     for theme in ["dark", "light"]:
         media = {"forced-colors": "active", "prefers-color-scheme": theme}

@@ -18,27 +18,27 @@ FILL = """(() => {
 })()"""
 
 
-def click(tab, label):
+def time_click(tab, label):
     start = time.monotonic()
-    tab.read(f"document.querySelector('button[aria-label=\"{label}\"]').click()")
+    tab.click(f"button[aria-label='{label}']")
     print(f"{label}: {time.monotonic() - start:.2f} s")
 
 
 def expect_shown(tab, *texts):
-    shown = tab.read("document.documentElement.innerText")
+    shown = tab.text_of("html")
     assert all(text in shown for text in texts), shown
 
 
 def check(tab):
+    tab.resize(1280, 720)
     tab.visit("farm=season-12")
-    click(tab, "Hint")
+    time_click(tab, "Hint")
     assert tab.read(FILL) > 3000
 
-    # The first click previews, and the second cranks.
-    for label in ["Crank A left", "Crank A left", "Undo"]:
-        click(tab, label)
+    for label in ["Crank A left", "Undo"]:
+        time_click(tab, label)
     expect_shown(tab, "3 spares", "Your changes couldn't be saved on this device.")
-    click(tab, "Farms")
+    time_click(tab, "Farms")
     expect_shown(tab, "Continue season 12")
 
     # What had been stored is still there.

@@ -4,6 +4,8 @@ import os, pathlib, sys
 
 import chromium
 
+RESTART = ".tools button:nth-child(2)"
+
 
 class Tab(chromium.Tab):
     def back(self):
@@ -14,40 +16,36 @@ class Tab(chromium.Tab):
             pathlib.Path(os.environ["SKIP_FILE"]).write_text("Chromium didn't keep the page")
             sys.exit(0)
 
-    def crank(self, crank="4-left"):
-        """The first click previews, and the second cranks."""
-        for _ in range(2):
-            self.read(f"document.getElementById('crank-{crank}').click()")
-
     def expect_moves(self, moves):
         """The page shows this many moves, and still does after a reload."""
-        shown = "Number(document.querySelectorAll('dd')[1].innerText)"
-        before = self.read(shown)
+        before = self.moves()
         self.load("Page.reload")
-        after = self.read(shown)
+        after = self.moves()
         assert before == after == moves, f"{before} moves, and {after} after a reload, not {moves}"
 
 
 def check(tab):
+    tab.resize(1280, 720)
+
     # Another farm drops the game.
     tab.visit("farm=12")
-    tab.crank()
+    tab.crank("4-left")
     tab.visit("farm=3")
     tab.back()
     tab.expect_moves(0)
 
     # So does going Back to another farm, even if nothing has been played there.
     tab.visit("farm=4")
-    tab.crank()
+    tab.crank("4-left")
     tab.back()
     tab.visit("farm=4")
     tab.expect_moves(0)
 
     # A move that was made on the same farm, at another address, counts here too.
     tab.visit("farm=12")
-    tab.crank()
+    tab.crank("4-left")
     tab.visit("farm=012")
-    tab.crank()
+    tab.crank("4-left")
     tab.back()
     tab.expect_moves(2)
 
@@ -63,11 +61,11 @@ def check(tab):
 
     # A season's frozen page takes up what was played while it was away.
     tab.visit("farm=season-12")
-    tab.crank()
+    tab.crank("4-left")
     tab.visit("farm=SEASON-12")
-    tab.read("document.querySelector('[aria-label=Undo]').click()")
+    tab.click("[aria-label=Undo]")
     tab.back()
-    standing = tab.read("document.querySelector('.standing').innerText")
+    standing = tab.text_of(".standing")
     assert standing.startswith("4 spares"), standing
     tab.expect_moves(0)
 
@@ -76,7 +74,7 @@ def check(tab):
     card = "[...document.querySelectorAll('h2, dd')].map(it => it.innerText)"
     tab.load("Page.navigate", url=tab.address)
     tab.crank("0-right")
-    tab.read("document.querySelector('.tools button:nth-child(2)').click()")
+    tab.click(RESTART)
     tab.crank("1-left")
     tab.load("Page.navigate", url=tab.address)
     assert tab.read(card) == ["First Gust", "3 of 7", "1", "1"], tab.read(card)

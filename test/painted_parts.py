@@ -1,12 +1,11 @@
 #!/usr/bin/env python3
 """Notes where the canvas paints each dial and letter, and checks what a press there picks."""
-import pathlib, random, re, sys
+import json, pathlib, random, sys
 
 import chromium
 
-PLAYER = pathlib.Path("site/src/player.tests").read_text()
-LISTED = re.search(r"const windows = \[(.*?)\]", PLAYER, re.S)[1]
-WINDOWS = [(int(width), int(height)) for width, height in re.findall(r"(\d+), (\d+)", LISTED)]
+LISTED = json.loads(pathlib.Path("site/src/windows.json").read_text())
+WINDOWS = [tuple(size) for sizes in LISTED.values() for size in sizes]
 
 # Each frame begins by setting the pen's transform. A dial's face is an oval in slate, and they're
 # painted nearest first. A letter is written on the disc that was painted just before it.
@@ -47,10 +46,7 @@ MISSED = """pixels => pixels.filter(([x, y, button]) =>
 def painted(tab, window, count):
     """Gives the window this size, and draws some of the pixels that show a dial or a letter."""
     width, height = window
-    tab.call(
-        "Emulation.setDeviceMetricsOverride",
-        width=width, height=height, deviceScaleFactor=1, mobile=False,
-    )
+    tab.resize(width, height)
     tab.wait_for(f"document.querySelector('canvas').width == {width}")
     tab.read("0")
     return random.Random(width * height).sample(tab.read("painted()"), count)
@@ -58,11 +54,8 @@ def painted(tab, window, count):
 
 def tapped(tab, x, y):
     """What's previewed by a finger that's as broad as a real one, which a page test's isn't."""
-    tab.read("{ document.activeElement.blur(); clicked = false; onclick = () => clicked = true }")
-    finger = {"x": x, "y": y, "radiusX": 15, "radiusY": 15}
-    tab.call("Input.dispatchTouchEvent", type="touchStart", touchPoints=[finger])
-    tab.call("Input.dispatchTouchEvent", type="touchEnd", touchPoints=[])
-    tab.wait_for("clicked")
+    tab.read("document.activeElement.blur()")
+    tab.tap({"x": x, "y": y}, radius=15)
     return tab.read("document.querySelector('.aimed')?.id")
 
 

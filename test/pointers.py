@@ -1,6 +1,6 @@
 #!/usr/bin/env python3
 """Cranks a turbine in Chromium with each kind of pointer. A page test has no way to hold a pen."""
-import functools, sys
+import sys
 
 import chromium
 
@@ -17,22 +17,12 @@ class Tab(chromium.Tab):
         # The tab would keep the last pointer's game, if it didn't go by way of another farm.
         self.visit("farm=1")
         self.visit("farm=4")
-        button = "document.getElementById('crank-1-left')?.getBoundingClientRect()"
-        self.wait_for(f"{button}.width > 10")
-        box = self.read(f"{button}.toJSON()")
-        return {"x": box["x"] + box["width"] / 2, "y": box["y"] + box["height"] / 2}
+        self.wait_for("document.getElementById('crank-1-left')?.getBoundingClientRect().width > 10")
+        return self.middle_of("#crank-1-left")
 
     def shown(self):
         """The moves that have been made, and whether B's left crank is being previewed."""
-        moves = self.read("document.querySelectorAll('dd')[1].innerText")
-        report = self.read("document.querySelector('.report').innerText")
-        return int(moves), report.startswith(PREVIEW)
-
-    def press(self, pointer, point):
-        # A tap's click comes a little after the touch has ended.
-        self.read("{ window.clicked = false; onclick = () => { window.clicked = true } }")
-        pointer.press(self, point)
-        self.wait_for("window.clicked")
+        return self.moves(), self.text_of(".report").startswith(PREVIEW)
 
 
 class Tip:
@@ -44,8 +34,7 @@ class Tip:
     def press(self, tab, point):
         if self.kind == "pen":
             tab.read(f"void {FINGER_AS_PEN}")
-        tab.call("Input.dispatchTouchEvent", type="touchStart", touchPoints=[point])
-        tab.call("Input.dispatchTouchEvent", type="touchEnd", touchPoints=[])
+        tab.tap(point)
 
 
 class Cursor:
@@ -55,16 +44,10 @@ class Cursor:
         self.kind, self.slip = kind, slip
 
     def hover(self, tab, point):
-        tab.call("Input.dispatchMouseEvent", type="mouseMoved", pointerType=self.kind, **point)
+        tab.hover(point, self.kind)
 
     def press(self, tab, point):
-        send = functools.partial(
-            tab.call, "Input.dispatchMouseEvent", pointerType=self.kind, button="left", **point
-        )
-        send(type="mousePressed", clickCount=1, force=0.5)
-        if self.slip:
-            send(type="mouseMoved", buttons=1, force=0.5, y=point["y"] + self.slip)
-        send(type="mouseReleased", clickCount=1, y=point["y"] + self.slip)
+        tab.press(point, self.kind, self.slip)
 
 
 # Each has a name, the pointer that hovers first if any does, and the one that presses.
@@ -85,10 +68,10 @@ def fault(tab, hovering, pressing):
     if hovering:
         hovering.hover(tab, point)
     else:
-        tab.press(pressing, point)
+        pressing.press(tab, point)
     if tab.shown() != (0, True):
         return "didn't get a preview before its crank"
-    tab.press(pressing, point)
+    pressing.press(tab, point)
     if tab.shown()[0] != 1:
         return "didn't make the crank that it was previewing"
 

@@ -8,15 +8,16 @@ import ./rules/game { Game }
 import ./rules/season { Season }
 import ./rules/solver
 
-pub const windows = [
-  // Phones that are upright, and then on their sides, most of them less the browser's bars.
-  (320, 568), (360, 640), (375, 553), (412, 732),
-  (568, 300), (640, 280), (667, 310), (800, 280), (844, 390),
-  // Windows that are nearly square, a tablet and a laptop.
-  (620, 612), (720, 610), (721, 608), (721, 610), (768, 1024), (1366, 625),
-  // Those that are just large enough for a roomier layout, or just too small.
-  (600, 600), (601, 600), (568, 353), (667, 353), (832, 610), (833, 608), (833, 610),
-]
+// The sizes that layout and aim are tried at. They're in a file, since a script uses them too.
+const listed_windows: Str = embed "windows.json"
+pub const windows = read_windows(listed_windows)
+
+fn read_windows(text: Str) -> List<(Int, Int)> {
+  groups = json.try_decode<Map<Text, List<(Int, Int)>>>(text) else panic("the list is damaged")
+  groups.values().flat_map(sizes => sizes)
+}
+
+expect windows.size > 20
 
 const laptop = (1280, 720)
 pub const phone = (360, 640)
