@@ -45,7 +45,7 @@ claim never uses Storage.set except [
   tab_game.keep,
   tab_game.drop_game,
   shelf.store,
-  shelf.Warning,
+  shelf.DoomedWrite,
   MuteButton,
 ]
 

@@ -2,9 +2,9 @@
 import browser
 import icons { Icon }
 import ./address
+import ./early_presses
 import ./play
 import ./rules/season { Season, Step, farm_count }
-import ./tools
 import ./travel
 import ./verdict { SeasonResult, Verdict }
 import ./words
@@ -22,8 +22,8 @@ pub view Panel() {
   <section
     class="panel glass"
     aria-label="This farm"
-    on.mount={tools.drop_early_presses(element)}
-    on.pointerdown={tools.begin_press(event.time_stamp)}
+    on.mount={early_presses.drop_from(element)}
+    on.pointerdown={early_presses.begin_press(event.time_stamp)}
   >
     <hgroup>
       if play.season is some(season) {

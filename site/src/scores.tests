@@ -28,14 +28,14 @@ test "two tabs that play at once each save their own farm's score, and a wild fa
 
 test "where nothing can be stored, a win on the tour is said to be unsaved, and a wild one isn't" {
   set_time_limit(2m)
-  notice = "Your changes couldn't be saved on this device."
+  warning = "Your changes couldn't be saved on this device."
   tab = open("/?farm=breeze-7")
   tab.set_storage_full(true)
   crank(tab, ["C right", "B left"])
-  expect tab.is_visible("Next farm") and not tab.has_text(css("body"), notice)
+  expect tab.is_visible("Next farm") and not tab.has_text(css("body"), warning)
   visit(tab, "/?farm=1")
   crank(tab, ["A right"])
-  expect tab.has_text(css("body"), notice)
+  expect tab.has_text(css("body"), warning)
 }
 
 test "a bad address or a damaged logbook still gives a game" {

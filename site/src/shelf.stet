@@ -51,13 +51,16 @@ pub fn store(season: Season) {
 
 // Warns once each time that a season begins to go unstored.
 pub view Warnings() {
-  for name, held in @unstored key (name, held.in_place_of else "") { <Warning text={held.text}/> }
+  for name, held in @unstored key (name, held.in_place_of else "") {
+    <DoomedWrite text={held.text}/>
+  }
 }
 
-// Only a slot can give the warning that the logbook does. So the text that found no room is offered
-// to one, where it needs more. Nothing reads it.
-view Warning(text: Str) {
+// This write is meant to fail. The warning that changes couldn't be saved is Stet's own, and only a
+// slot's failed write brings it up. So the text that has just found no room is written to a slot,
+// where it takes more room still, being quoted and under a longer key. Nothing reads that slot.
+view DoomedWrite(text: Str) {
   live overflow = storage.slot("unstored_season", Text(""))
 
-  task offer { @overflow.set(text) }
+  task write { @overflow.set(text) }
 }

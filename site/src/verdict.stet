@@ -11,7 +11,7 @@ pub view Verdict() {
       <p>{words.score(play.game.cranks.size, play.game.puzzle.par())}</p>
     } else {
       <h3 class="caught">"Caught by the squall"</h3>
-      <p>{words.stragglers(play.game.farm.turbines, play.season?.spares)}</p>
+      <p>{words.caught_verdict(play.game.farm.turbines, play.season?.spares)}</p>
     }
   </div>
 }

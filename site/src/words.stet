@@ -71,7 +71,8 @@ pub fn score(moves: Int, par: Int) -> Text {
   "You did it in {made}. It can be done in {par}."
 }
 
-pub fn stragglers(turbines: [Turbine], spares: Int?) -> Text {
+// How many turbines were crooked, and what to do now. `spares` is none outside a season.
+pub fn caught_verdict(turbines: [Turbine], spares: Int?) -> Text {
   crooked = turbines.count(turbine => turbine.facing != stormward)
   advice = match spares {
     none => "Rewind, or start again."

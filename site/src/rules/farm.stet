@@ -3,9 +3,9 @@ import json { Json }
 import ./compass { Facing, Side, notches_between, stormward, turned }
 import ./wake { Pad }
 
+part farm_backward
 part farm_laws
 part farm_plans
-part farm_rewind
 
 pub data Turbine { pad: Pad, facing: Facing }
 

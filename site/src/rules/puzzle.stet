@@ -4,7 +4,7 @@ import ./farm { Crank, Farm, Turbine, can_align, played }
 import ./wake { Pad }
 
 // The squall waits this many moves longer than the puzzle's own solution takes.
-pub const spare_moves = 2
+pub const moves_past_par = 2
 
 pub type Puzzle { pub readonly start: Farm, pub readonly solution: List<Crank> }
   // Every farm can be aligned, by cranking turbines that it has.
@@ -32,5 +32,5 @@ pub fn Puzzle.moves_allowed(self) -> Int {
   // The squall never arrives before the solution can be played.
   claim result >= @solution.size
 
-  @par() + spare_moves
+  @par() + moves_past_par
 }

@@ -1,4 +1,5 @@
-// The card's buttons change places as the squall arrives, and a press may be on its way by then.
+// Drops the presses on the card that come too soon after the squall. Its buttons change places as
+// the squall arrives, and a press may be on its way by then.
 import browser
 import ./play
 
@@ -23,7 +24,7 @@ fn is_too_soon() -> Bool {
 }
 
 // A press that comes too soon reaches none of the card's buttons, and gives none the focus.
-pub fn drop_early_presses(card: HTMLElement) {
+pub fn drop_from(card: HTMLElement) {
   card.on_mousedown(event => if is_too_soon() { event.prevent_default() })
   card.on_click(event => screen(event), capture: true)
 }
