@@ -5,7 +5,20 @@
 :root {
   --leftward: #b9a4ff;
   --rightward: #ffd35c;
+  --quiet: #a9c3d2;
+  --alarm: #ff9486;
   --glass: rgb(12 30 44 / 0.9);
+  --hairline: rgb(255 255 255 / 0.12);
+
+  /* The canvas paints with these too, in picture/dial.stet. */
+  --aligned: #3fe0b0;
+  --ink: #16303c;
+  --paper: #fbf8ef;
+
+  /* These are used at several opacities, as in rgb(var(--tint) / 0.1). */
+  --tint: 140 200 235;
+  --shade: 4 18 30;
+
   --margin: 1.25rem;
   --radius: 0.7rem;
   --font-heading: "Iowan Old Style", "Palatino Linotype", Palatino, Georgia, serif;
@@ -41,19 +54,19 @@ canvas {
   position: relative;
   z-index: 1;
   padding: var(--margin);
-  border: 1px solid rgb(255 255 255 / 0.12);
+  border: 1px solid var(--hairline);
   border-radius: 1.1rem;
   background: var(--glass);
-  box-shadow: 0 0.8rem 2rem rgb(4 18 30 / 0.3);
+  box-shadow: 0 0.8rem 2rem rgb(var(--shade) / 0.3);
 }
 
 .glass button:not(.primary) {
   border-color: transparent;
-  background: rgb(140 200 235 / 0.14);
+  background: rgb(var(--tint) / 0.14);
 }
 
 .glass button:not(.primary, :disabled):hover {
-  background: rgb(140 200 235 / 0.26);
+  background: rgb(var(--tint) / 0.26);
 }
 
 main > header {
@@ -104,6 +117,8 @@ h1 {
   }
 }
 
+/* Room is short. A media query can't use a variable, so src/panel.css repeats 52rem and 38rem. They
+   must agree, so that the masthead and the card close up in the same windows. */
 @media (max-aspect-ratio: 1/1), (max-width: 52rem), (max-height: 38rem) {
   :root {
     --margin: 0.6rem;
@@ -134,6 +149,7 @@ h1 {
   }
 }
 
+/* A phone is on its side. This must agree with the 22rem in src/panel.css. */
 @media (max-height: 22rem) {
   :root {
     --margin: 0.4rem;

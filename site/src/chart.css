@@ -42,12 +42,12 @@ header h2 {
   padding: 0.6rem 0.3rem;
   border: 1px solid transparent;
   border-radius: var(--radius);
-  background: rgb(140 200 235 / 0.1);
+  background: rgb(var(--tint) / 0.1);
   font-size: 0.9rem;
 }
 
 .tile:hover {
-  background: rgb(140 200 235 / 0.22);
+  background: rgb(var(--tint) / 0.22);
 }
 
 .tile[aria-current="true"] {
@@ -61,7 +61,7 @@ header h2 {
 }
 
 small {
-  color: #a9c3d2;
+  color: var(--quiet);
 }
 
 @media (forced-colors: active) {

@@ -16,7 +16,7 @@
 }
 
 .urgent {
-  color: #ff9486;
+  color: var(--alarm);
 }
 
 .words {

@@ -110,8 +110,8 @@ ellipse {
   width: 1em;
   height: 1em;
   border-radius: 50%;
-  background: #16303c;
-  color: #fbf8ef;
+  background: var(--ink);
+  color: var(--paper);
   opacity: 0;
   transition: opacity 120ms, background 120ms;
 }
@@ -127,7 +127,7 @@ ellipse {
 }
 
 .pair .handle:is(.aimed, .beckoning) .arrow {
-  color: #16303c;
+  color: var(--ink);
   opacity: 1;
 }
 

@@ -23,7 +23,7 @@ figure {
   margin: 0;
   padding: 0.5rem 0.25rem;
   border-radius: var(--radius);
-  background: rgb(140 200 235 / 0.1);
+  background: rgb(var(--tint) / 0.1);
   text-align: center;
 }
 
@@ -44,7 +44,7 @@ line.left {
 
 circle {
   fill: #28495a;
-  stroke: #fbf8ef;
+  stroke: var(--paper);
   stroke-width: 0.5;
 }
 
@@ -53,7 +53,7 @@ path {
 }
 
 path.aligned {
-  fill: #3fe0b0;
+  fill: var(--aligned);
 }
 
 @media (forced-colors: active) {

@@ -200,6 +200,16 @@ test "the lesson shows once, on a phone too" {
   expect tab.screen().split_text("Order matters.").list().size == 2
 }
 
+// Each has its breakpoints in a style sheet of its own.
+test "the masthead and the card close up in the same windows" {
+  tab = open("/")
+  for (width, height, is_roomy) in [(833, 609, true), (832, 609, false), (833, 608, false)] {
+    tab.resize(width, height)
+    expect tab.is_visible(css("nav span", text: "Farms")) == is_roomy
+    expect tab.is_visible(css(".lesson")) == is_roomy
+  }
+}
+
 test "on a small phone that's on its side, the tools fit their card and leave the preview clear" {
   tab = open("/?farm=10")
   tab.resize(568, 300)

@@ -16,7 +16,7 @@
 hgroup p,
 dt {
   margin: 0;
-  color: #a9c3d2;
+  color: var(--quiet);
   font-size: 0.8rem;
 }
 
@@ -32,7 +32,7 @@ dl {
   gap: 1rem;
   margin: 0;
   padding: 0.6rem 0;
-  border-block: 1px solid rgb(255 255 255 / 0.12);
+  border-block: 1px solid var(--hairline);
 }
 
 dl > div {
@@ -57,7 +57,7 @@ dd {
 
 .controls,
 .for-finger {
-  color: #a9c3d2;
+  color: var(--quiet);
 }
 
 .notice {
@@ -202,6 +202,8 @@ dd {
   }
 }
 
+/* Room is short beside the farm. 52rem and 38rem must agree with those in style.css, and with those
+   at the end of this sheet. */
 @media (min-aspect-ratio: 1/1) and ((max-width: 52rem) or (max-height: 38rem)) {
   .panel {
     gap: 0.5rem;
@@ -225,7 +227,8 @@ dd {
   }
 }
 
-/* A phone on its side has room for just one line of heading, and one of figures. */
+/* A phone on its side has room for just one line of heading, and one of figures. 22rem must
+   agree with style.css. */
 @media (min-aspect-ratio: 1/1) and (max-height: 22rem) {
   .panel {
     gap: 0.3rem;
@@ -256,7 +259,8 @@ dd {
   }
 }
 
-/* Where room is short, the lesson shares the report's box. */
+/* Where room is short, the lesson shares the report's box. 52rem and 38rem must agree with those
+   in style.css. */
 @media (max-aspect-ratio: 1/1), (max-width: 52rem), (max-height: 38rem) {
   .lesson,
   .report .controls {

@@ -3,12 +3,12 @@ h3 {
   align-items: center;
   justify-content: space-between;
   margin: 0 0 0.2rem;
-  color: #3fe0b0;
+  color: var(--aligned);
   font-size: 1.1rem;
 }
 
 .caught {
-  color: #ff9486;
+  color: var(--alarm);
 }
 
 p {
@@ -35,7 +35,7 @@ li {
   margin: 0;
   padding-bottom: 0.25rem;
   border-radius: 0.3rem;
-  background: rgb(4 18 30 / 0.5);
+  background: rgb(var(--shade) / 0.5);
 }
 
 li .stars {
